@@ -1,0 +1,87 @@
+// Runs a recipe on a batch, a second at a time.
+import ./batch { Batch }
+import ./cue { Hundredths, Second, moment, time_limit }
+import ./dial { Dial }
+import ./drum { Darkness, Drum, crack_point }
+import ./recipe { Percent, Recipe }
+import ./sequencer { Sequencer }
+
+// How things stand in one second, once its keyframes have fired.
+pub data Reading {
+  beans: Hundredths,
+  drum: Hundredths,
+  heat: Percent,
+  air: Percent,
+  darkness: Darkness,
+}
+
+// There's a reading for each second, from the charge to the drop, with both included.
+pub type Roast {
+  pub readonly recipe: Recipe,
+  pub readonly batch: Batch,
+  pub readonly log: Sequencer,
+  pub readonly readings: List<Reading>,
+}
+  claim 1 <= @readings.size <= time_limit + 1
+  // The sequencer followed this recipe, and heard the very temperatures that are drawn.
+  claim @log.cues == @recipe.cues() and @log.crack_point == crack_point(@batch)
+  claim @log.temperatures == @readings.map(reading => reading.beans)
+  // The roast ends in the second that the drop's cue comes, or else at the time limit.
+  claim match moment(@recipe.drop, @log.temperatures, @log.crack_point) {
+    some(second) => second == @readings.size - 1
+    none => @readings.size == time_limit + 1
+  }
+
+pub fn Roast.new(recipe: Recipe, batch: Batch) -> Roast {
+  claim result.recipe == recipe and result.batch == batch
+
+  var drum = Drum(batch, recipe.preheat)
+  var heat = Dial(recipe.heat), air = Dial(recipe.air)
+  var log = Sequencer(recipe.cues(), crack_point(batch))
+  var readings = List<Reading>()
+
+  while readings.size <= time_limit and log.fired_at[recipe.drop_step()] is none {
+    now = readings.size
+    beans = drum.bean_reading()
+    for step in log.tick(beans) {
+      keyframe = recipe.keyframes.get(step) else continue  // The drop turns no dial.
+      match keyframe.control {
+        :heat => heat.turn(keyframe.level, keyframe.glide, now)
+        :air => air.turn(keyframe.level, keyframe.glide, now)
+      }
+    }
+
+    reading = Reading {
+      beans,
+      drum: drum.drum_reading(),
+      heat: heat.level(now),
+      air: air.level(now),
+      darkness: drum.darkness(),
+    }
+
+    drum.run(reading.heat, reading.air)
+    readings.push(reading)
+  }
+
+  Roast { recipe, batch, log, readings }
+}
+
+// The roast time, in seconds.
+pub fn Roast.duration(self) -> Second { @readings.size - 1 }
+
+// After the drop, this gives the beans as they were dropped.
+pub fn Roast.at(self, second: Second) -> Reading { @readings[min(second, @duration())] }
+
+pub fn Roast.at_drop(self) -> Reading { @at(@duration()) }
+
+pub fn Roast.fired_at(self, step: Size) -> Second? { @log.fired_at[step] }
+
+// Whether the time limit ended the roast, since the drop's cue never came.
+pub fn Roast.is_cut_off(self) -> Bool { @fired_at(@recipe.drop_step()) is none }
+
+// The rate of rise, in hundredths of a degree a minute, over the last half minute.
+pub fn Roast.rise(self, second: Second) -> Int {
+  end = min(second, @duration())
+  start = max(end - 30, 0)
+  if end == 0 { 0 } else { (@at(end).beans - @at(start).beans) * 60 / (end - start) }
+}
