@@ -1,0 +1,55 @@
+// Finds the steps that fire before ones that the recipe lists above them.
+
+// `step` fired sooner than each of the steps that it `passed`.
+pub data Jump { step: Size, passed: List<Size> }
+
+// Steps that fire in the same second do so in the recipe's order, so a tie is in order. A step that
+// never fires isn't passed, since it's reported as waiting.
+spec fn has_passed(fired_at: [Int?], step: Int, other: Int) -> Bool {
+  0 <= other < step < fired_at.size
+    and fired_at[step] is some(sooner)
+    and fired_at[other] is some(later)
+    and sooner < later
+}
+
+pub fn find_jumps(fired_at: [Int?]) -> List<Jump> {
+  claim every jump in result {
+    not jump.passed.is_empty()
+      and (every other in jump.passed { has_passed(fired_at, jump.step, other) })
+  }
+
+  claim every step in 0..fired_at.size {
+    every other in 0..step {
+      if has_passed(fired_at, step, other) {
+        any jump in result { jump.step == step and jump.passed.has(other) }
+      }
+    }
+  }
+
+  var jumps = List<Jump>()
+  for step, fired in fired_at {
+    passed = later_than(fired_at[..step], fired else continue)
+    if not passed.is_empty() { jumps.push(Jump { step, passed }) }
+  }
+
+  jumps
+}
+
+fn later_than(fired_at: [Int?], second: Int) -> List<Size> {
+  var steps = List<Size>()
+  for step, fired in fired_at {
+    if fired is some(other) and other > second { steps.push(step) }
+  }
+
+  steps
+}
+
+test "a step that fires early is listed with all that it passed" {
+  expect find_jumps([some(50), some(10), some(60), some(5)])
+    == [Jump { step: 1, passed: [0] }, Jump { step: 3, passed: [0, 1, 2] }]
+}
+
+test "ties and steps that never fire are in order" {
+  expect find_jumps([some(5), none, some(5), some(6)]) == []
+  expect find_jumps([]) == []
+}

@@ -1,0 +1,77 @@
+// Finds the milestones that a batch never gets to, and the steps that are left waiting on them.
+import ./cue { Cue, moment }
+import ./sequencer { Sequencer }
+
+// Every roast should turn yellow and crack, whether or not a step waits for that.
+pub const yellowing = Cue.temperature(150)
+pub const first_crack = Cue.crack(0)
+
+pub data Unreached { milestone: Cue, waiting: List<Size> }
+
+// If the beans never crack, that's what holds a step up, however long after it the step was due.
+fn awaited(cue: Cue, has_cracked: Bool) -> Cue {
+  if cue is :crack(_) and not has_cracked { first_crack } else { cue }
+}
+
+spec fn never_comes(milestone: Cue, log: Sequencer) -> Bool {
+  moment(milestone, log.temperatures, log.crack_point) is none
+}
+
+fn is_waiting(log: Sequencer, step: Size, milestone: Cue) -> Bool {
+  require step < log.cues.size
+
+  log.fired_at[step] is none and awaited(log.cues[step], log.first_crack is not none) == milestone
+}
+
+pub fn find_unreached(log: Sequencer) -> List<Unreached> {
+  // What's reported is true.
+  claim every entry in result { never_comes(entry.milestone, log) }
+  claim every entry in result {
+    every step in entry.waiting {
+      step < log.cues.size and is_waiting(log, step, entry.milestone)
+    }
+  }
+
+  // No step that failed to fire is left out, and nor is yellowing or first crack.
+  claim every step in 0..log.cues.size {
+    (log.fired_at[step] is none) == (any entry in result { entry.waiting.has(step) })
+  }
+
+  claim every milestone in [yellowing, first_crack] {
+    never_comes(milestone, log) == (any entry in result { entry.milestone == milestone })
+  }
+
+  missed_milestones(log)
+    .map(milestone => Unreached { milestone, waiting: waiting_on(log, milestone) })
+}
+
+fn missed_milestones(log: Sequencer) -> List<Cue> {
+  claim every milestone in result { never_comes(milestone, log) }
+  claim every step in 0..log.cues.size {
+    log.fired_at[step] is not none
+      or result.has(awaited(log.cues[step], log.first_crack is not none))
+  }
+
+  has_cracked = log.first_crack is not none
+  var missed = List<Cue>()
+  if log.temperatures.all(temperature => temperature < 150_00) { missed.push(yellowing) }
+  if not has_cracked { missed.push(first_crack) }
+  for step, cue in log.cues {
+    milestone = awaited(cue, has_cracked)
+    if log.fired_at[step] is none and not missed.has(milestone) { missed.push(milestone) }
+  }
+
+  missed
+}
+
+fn waiting_on(log: Sequencer, milestone: Cue) -> List<Size> {
+  claim every step in result { step < log.cues.size and is_waiting(log, step, milestone) }
+  claim every step in 0..log.cues.size { result.has(step) == is_waiting(log, step, milestone) }
+
+  var steps = List<Size>()
+  for step in 0..log.cues.size {
+    if is_waiting(log, step, milestone) { steps.push(step) }
+  }
+
+  steps
+}
