@@ -7,6 +7,10 @@ pub type Name = Text
 pub type Grams = Int where 100 <= it <= 600
 pub type Permille = Int where 70 <= it <= 150
 
+// There's a color on the page for each id.
+pub const most_batches = 6
+pub type BatchId = Int where 0 <= it < most_batches
+
 // A sample of green coffee. `moisture` is the water's share of its weight.
-pub data Batch { key id: Size, name: Name, grams: Grams, moisture: Permille }
+pub data Batch { key id: BatchId, name: Name, grams: Grams, moisture: Permille }
 pub Batch is Json

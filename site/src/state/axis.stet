@@ -1,0 +1,14 @@
+// The time axis, which all of the timeline's tracks share.
+import ./bench
+
+// It's whole minutes, with some room after the last drop.
+pub live span = max((bench.longest + 30).ceil_div(60), 4) * 60
+pub live ticks = ticks_within(@span)
+
+// How far along the axis a second is, as a percentage.
+pub fn across(second: Int) -> F64 { (100.0 * F64(second) / F64(@span)).round_to(3) }
+
+fn ticks_within(seconds: Int) -> List<Int> {
+  gap = if seconds > 10 * 60 { 120 } else { 60 }
+  List.filled_by(seconds.ceil_div(gap), i => i * gap)
+}

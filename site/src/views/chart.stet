@@ -1,0 +1,114 @@
+// The temperature of each batch, with the drum and the rate of rise of the one that's followed.
+import ../rules/color { color_of }
+import ../rules/cue { Hundredths }
+import ../rules/roast { Roast }
+import ../rules/stalls { find_stalls }
+import ../state/axis
+import ../state/bench
+import ./drawing { MinuteLines, Plot, points }
+
+const degrees_per_line = 50
+
+// The rate of rise has its own axis, on the right, where each line is 10 °C a minute.
+const rise_scale = 5
+
+live hottest =
+  bench.roasts.flat_map(roast => roast.readings.map(it => max(it.beans, it.drum))).max()
+
+live top = max((@hottest else 0).ceil_div(10_00) * 10 + 10, 260)
+live lines = List.filled_by(@top.ceil_div(degrees_per_line), i => i * degrees_per_line)
+
+fn height_of(temperature: Hundredths) -> F64 { (F64(temperature) / F64(@top)).round_to(3) }
+
+fn bean_line(roast: Roast, first: Int, last: Int) -> Text {
+  points(first, last, 3, second => F64(roast.at(second).beans) / 100.0)
+}
+
+pub view Chart() {
+  <div class="track chart" role="img" aria-label="The temperature of each batch over time">
+    <Plot top={@top}>
+      <BeanColors roast={bench.followed}/>
+      <MinuteLines top={@top}/>
+      for level in @lines {
+        <line class="rule" x1="0" x2={axis.span} y1={level} y2={level}/>
+      }
+      <DrumAndRise roast={bench.followed}/>
+      for roast in bench.roasts key roast.batch.id { <Stalls roast={roast}/> }
+      <Curves/>
+    </Plot>
+    <Scales/>
+    <Guide label="Yellow" temperature={150_00}/>
+    <Guide label="First crack" temperature={bench.followed.log.crack_point}/>
+    for roast in bench.roasts key roast.batch.id {
+      if roast.log.first_crack is some(second) {
+        <Mark class="crack" roast={roast} second={second}/>
+      }
+    }
+  </div>
+}
+
+view Curves() {
+  for roast in bench.roasts key roast.batch.id {
+    <polyline
+      class="curve batch-{roast.batch.id}"
+      class.followed={roast.batch.id == bench.followed.batch.id}
+      points={bean_line(roast, 0, roast.duration())}
+    />
+  }
+}
+
+// Fills the area under a curve with the color that the beans have at each moment.
+view BeanColors(roast: Roast) {
+  <linearGradient id="bean-colors">
+    for percent in 0..=100 by 5 {
+      color = color_of(roast.at(roast.duration() * percent / 100).darkness)
+      <stop offset="{percent}%" stop-color="rgb({color.red} {color.green} {color.blue})"/>
+    }
+  </linearGradient>
+  <polygon
+    class="bean-colors"
+    fill="url(#bean-colors)"
+    points="0,0 {bean_line(roast, 0, roast.duration())} {roast.duration()},0"
+  />
+}
+
+view DrumAndRise(roast: Roast) {
+  end = roast.duration()
+
+  <polyline class="drum" points={points(0, end, 5, second => F64(roast.at(second).drum) / 100.0)}/>
+  <polyline
+    class="rise"
+    points={points(min(5, end), end, 5, second => F64(roast.rise(second) * rise_scale) / 100.0)}
+  />
+}
+
+view Stalls(roast: Roast) {
+  for stall in find_stalls(roast.log.temperatures) key stall.start {
+    <polyline class="stall" points={bean_line(roast, stall.start, stall.end)}/>
+  }
+}
+
+view Scales() {
+  for level in @lines {
+    <span class="scale" style.bottom="{height_of(level * 100)}%">"{level} °C"</span>
+    if 0 < level <= 100 {
+      <span class="scale right" style.bottom="{height_of(level * 100)}%">
+        "{level / rise_scale} °C/min"
+      </span>
+    }
+  }
+}
+
+view Guide(label: Str, temperature: Hundredths) {
+  <div class="guide" style.bottom="{height_of(temperature)}%">{label}</div>
+}
+
+// A mark on a batch's curve.
+view Mark(roast: Roast, second: Int, ...span) {
+  <span
+    class="mark batch-{roast.batch.id}"
+    style.left="{axis.across(second)}%"
+    style.bottom="{height_of(roast.at(second).beans)}%"
+    ...
+  ></span>
+}

@@ -1,0 +1,31 @@
+// The figures in the page's tests were worked out by a separate program with the same heat model.
+import test_tabs { css, open_tab }
+
+with test_tabs
+
+test "each batch's curve runs from the room's temperature to its drop" {
+  tab = open_tab("/")
+  for id, (midway, end) in [
+    ("177.5", "477,208.09"), ("164.96", "576,203.84"), ("151", "764,201.52"),
+  ] {
+    curve = tab.attribute(css(".curve.batch-{id}"), "points") else ""
+    expect curve.starts_with("0,20 ") and curve.contains(" 300,{midway} ") and curve.ends_with(end)
+  }
+}
+
+test "the drum and the rate of rise are those of the followed batch" {
+  tab = open_tab("/")
+  expect (tab.attribute(css(".drum"), "points") else "").contains(" 300,250.39 ")
+
+  // That's 14.38 °C a minute, on a scale of five to one.
+  expect (tab.attribute(css(".rise"), "points") else "").contains(" 300,71.9 ")
+}
+
+test "first cracks and stalls are marked where they happen" {
+  tab = open_tab("/")
+
+  // The axis is 14 minutes long, and La Loma cracks at 7:56.
+  expect (tab.attribute(css(".crack.batch-1"), "style") else "").contains("left: 56.667%")
+  stall = tab.attribute(css(".stall"), "points") else ""
+  expect stall.starts_with("712,") and stall.ends_with("764,201.52")
+}

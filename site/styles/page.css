@@ -1,0 +1,30 @@
+/* The page's colors and frame. */
+
+:root {
+  --font-size: 14px;
+  --font-heading: "Iowan Old Style", "Palatino Linotype", Georgia, serif;
+  --paper: light-dark(#f6f0e7, #171210);
+  --panel: light-dark(#fffdf9, #221b18);
+  --line: light-dark(#e7ddcf, #3a302a);
+}
+
+html, body { background: var(--paper) }
+body { font-variant-numeric: tabular-nums }
+
+/* Batches have cool colors, to keep them apart from the beans' own. */
+.batch-0 { --batch: light-dark(#0d8378, #45cbbd) }
+.batch-1 { --batch: light-dark(#2f5fd0, #84a9ff) }
+.batch-2 { --batch: light-dark(#b0348a, #f289d0) }
+.batch-3 { --batch: light-dark(#5a7d10, #afd35a) }
+.batch-4 { --batch: light-dark(#7446d2, #bda0ff) }
+.batch-5 { --batch: light-dark(#4d5d6b, #b3c2cf) }
+
+.app { max-width: 110rem; margin-inline: auto; padding: 0 1.25rem 2rem }
+.app > main { display: grid; grid-template-columns: minmax(0, 1fr); gap: 0.85rem }
+
+.top { display: flex; flex-wrap: wrap; align-items: center; gap: 0.5rem 1rem; padding-block: 0.8rem }
+.top h1 { display: flex; align-items: center; gap: 0.5rem; margin: 0; font-size: 1.35rem }
+.top h1 svg { color: var(--primary-text) }
+
+.panel { padding: 0.9rem 1rem; border: 1px solid var(--line); border-radius: 12px; background: var(--panel) }
+.panel h2 { margin: 0; font-size: 1.1rem }
