@@ -1,5 +1,6 @@
 @import "stet/look";
 @import "./styles/page.css";
 @import "./styles/timeline.css";
+@import "./styles/trays.css";
 
 @palette { color: #b4501e; gray: warm }

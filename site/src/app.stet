@@ -1,5 +1,6 @@
 import icons { Icon }
 import ./views/timeline { Timeline }
+import ./views/trays { Trays }
 
 view Page() {
   <div class="app">
@@ -7,6 +8,7 @@ view Page() {
       <h1><Icon name={icons.bean}/>"Coffee Roast Timeline"</h1>
     </header>
     <main>
+      <Trays/>
       <Timeline/>
     </main>
   </div>

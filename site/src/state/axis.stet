@@ -8,6 +8,11 @@ pub live ticks = ticks_within(@span)
 // How far along the axis a second is, as a percentage.
 pub fn across(second: Int) -> F64 { (100.0 * F64(second) / F64(@span)).round_to(3) }
 
+// The seconds that some pixels cover, in a track that's `width` pixels wide.
+pub fn seconds_in(pixels: F64, width: F64) -> Int {
+  (pixels / max(width, 1.0) * F64(@span)).round().to_int_clamped(-@span, @span)
+}
+
 fn ticks_within(seconds: Int) -> List<Int> {
   gap = if seconds > 10 * 60 { 120 } else { 60 }
   List.filled_by(seconds.ceil_div(gap), i => i * gap)

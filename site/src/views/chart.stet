@@ -5,6 +5,7 @@ import ../rules/roast { Roast }
 import ../rules/stalls { find_stalls }
 import ../state/axis
 import ../state/bench
+import ../state/playback
 import ./drawing { MinuteLines, Plot, points }
 
 const degrees_per_line = 50
@@ -25,7 +26,22 @@ fn bean_line(roast: Roast, first: Int, last: Int) -> Text {
 }
 
 pub view Chart() {
-  <div class="track chart" role="img" aria-label="The temperature of each batch over time">
+  var is_scrubbing = false
+
+  fn scrub(event: PointerEvent) { playback.seek(axis.seconds_in(event.x, event.width)) }
+
+  <div
+    class="track chart"
+    role="img"
+    aria-label="The temperature of each batch over time"
+    on.pointerdown={
+      @is_scrubbing = event.button == 0
+      if @is_scrubbing { scrub(event) }
+    }
+    on.pointermove={if @is_scrubbing { scrub(event) }}
+    on.pointerup={@is_scrubbing = false}
+    on.pointercancel={@is_scrubbing = false}
+  >
     <Plot top={@top}>
       <BeanColors roast={bench.followed}/>
       <MinuteLines top={@top}/>
@@ -36,6 +52,7 @@ pub view Chart() {
       for roast in bench.roasts key roast.batch.id { <Stalls roast={roast}/> }
       <Curves/>
     </Plot>
+    <div class="future" style.left="{axis.across(playback.now)}%"></div>
     <Scales/>
     <Guide label="Yellow" temperature={150_00}/>
     <Guide label="First crack" temperature={bench.followed.log.crack_point}/>
@@ -43,6 +60,7 @@ pub view Chart() {
       if roast.log.first_crack is some(second) {
         <Mark class="crack" roast={roast} second={second}/>
       }
+      <BeanMark roast={roast}/>
     }
   </div>
 }
@@ -101,6 +119,19 @@ view Scales() {
 
 view Guide(label: Str, temperature: Hundredths) {
   <div class="guide" style.bottom="{height_of(temperature)}%">{label}</div>
+}
+
+// Rides the curve under the playhead, in the beans' color.
+view BeanMark(roast: Roast) {
+  live second = min(playback.now, roast.duration())
+  live color = color_of(roast.at(@second).darkness)
+
+  <Mark
+    class="rider"
+    roast={roast}
+    second={@second}
+    style.background-color="rgb({@color.red} {@color.green} {@color.blue})"
+  />
 }
 
 // A mark on a batch's curve.

@@ -1,20 +1,13 @@
-import ../rules/wording { clock }
-import ../state/axis
 import ./chart { Chart }
+import ./transport { Playhead, Ruler, Transport }
 
 pub view Timeline() {
   <section class="timeline panel" aria-label="Timeline">
+    <Transport/>
     <div class="tracks">
       <Ruler/>
       <Chart/>
+      <Playhead/>
     </div>
   </section>
-}
-
-view Ruler() {
-  <div class="track ruler">
-    for second in axis.ticks {
-      <span style.left="{axis.across(second)}%">{clock(second)}</span>
-    }
-  </div>
 }

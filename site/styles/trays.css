@@ -1,0 +1,27 @@
+/* The batches' cards, and the beans in them. */
+
+.trays { display: grid; grid-template-columns: repeat(auto-fit, minmax(17rem, 1fr)); gap: 0.85rem }
+.tray { position: relative; display: flex; align-items: center; gap: 0.8rem; padding: 0.6rem 0.7rem }
+.tray:hover { border-color: var(--batch) }
+.tray.followed { border-color: var(--batch); box-shadow: 0 0 0 1px var(--batch) }
+.tray .about { min-width: 0 }
+.tray p { margin: 0; font-size: 0.85rem; line-height: 1.35; white-space: nowrap }
+.tray .temperature { font-size: 1.5rem; font-weight: 600; letter-spacing: -0.02em }
+
+/* The name's button covers the whole card. */
+.follow { position: static; display: block; max-width: 100%; overflow: hidden; background: none; color: var(--batch); font: inherit; text-overflow: ellipsis; white-space: nowrap }
+.follow::after { content: ""; position: absolute; inset: 0 }
+
+.beans { flex: none; width: 8.25rem; height: 8.25rem; overflow: visible }
+.dish { fill: light-dark(#f1e9dc, #8d8176); stroke: light-dark(#d9ccb8, #554a42); stroke-width: 2 }
+.bean { transition: scale 0.2s cubic-bezier(0.3, 3, 0.6, 1) }
+.bean ellipse { stroke: rgb(40 20 5 / 0.35); stroke-width: 0.5 }
+.crease { fill: none; stroke: rgb(50 30 10 / 0.4); stroke-width: 0.7; stroke-linecap: round }
+.bean.popped { scale: 1.12 }
+.popped .crease { stroke: rgb(245 220 175 / 0.85); stroke-width: 1 }
+.burst { stroke: #ff8a1e; stroke-width: 1.3; stroke-linecap: round; opacity: 0; transition: opacity 0.3s }
+.popping .burst { opacity: 1; transition: none }
+
+@media (prefers-reduced-motion: reduce) {
+  .bean, .burst { transition: none }
+}
