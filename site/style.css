@@ -1,6 +1,7 @@
 @import "stet/look";
 @import "./styles/page.css";
 @import "./styles/timeline.css";
+@import "./styles/lanes.css";
 @import "./styles/trays.css";
 
 @palette { color: #b4501e; gray: warm }

@@ -3,7 +3,7 @@ import ./batch { Batch }
 import ./cue { Hundredths, Second, moment, time_limit }
 import ./dial { Dial }
 import ./drum { Darkness, Drum, crack_point }
-import ./recipe { Percent, Recipe }
+import ./recipe { Control, Percent, Recipe }
 import ./sequencer { Sequencer }
 
 // How things stand in one second, once its keyframes have fired.
@@ -13,6 +13,10 @@ pub data Reading {
   heat: Percent,
   air: Percent,
   darkness: Darkness,
+}
+
+pub fn Reading.level(self, control: Control) -> Percent {
+  if control is :heat { @heat } else { @air }
 }
 
 // There's a reading for each second, from the charge to the drop, with both included.

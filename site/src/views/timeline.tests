@@ -1,0 +1,27 @@
+import test_tabs { BrowserTab, css, open_tab }
+
+with test_tabs
+
+fn line(tab: BrowserTab, selector: Str) -> Text { tab.attribute(css(selector), "points") else "" }
+
+test "a lane shows each batch's own heat or air" {
+  tab = open_tab("/")
+  expect line(tab, ".lane-heat .batch-0").contains(" 420,35 ")
+  expect line(tab, ".lane-heat .batch-2").contains(" 420,75 ")
+  expect line(tab, ".lane-air .batch-0").contains(" 420,73 ")
+  expect line(tab, ".lane-air .batch-2").starts_with("0,30 ")
+  expect line(tab, ".lane-air .batch-2").ends_with(" 764,80")
+}
+
+test "the phase bars give each length, and lie end to end" {
+  tab = open_tab("/")
+  expect tab.texts(css(".phases.batch-0 .phase"))
+    == ["Drying 3:29", "Browning 2:48", "Development 1:40"]
+  expect tab.texts(css(".phases.batch-2 .phase"))
+    == ["Drying 4:56", "Browning 6:08", "Development 1:40"]
+
+  track = tab.bounding_box(css(".phases.batch-2"))
+  ends = tab.bounding_boxes(css(".phases.batch-2 .phase"))
+    .map(box => ((box.x + box.width - track.x) / track.width * 840.0).round())
+  expect ends == [296.0, 664.0, 764.0]
+}
