@@ -3,5 +3,6 @@
 @import "./styles/timeline.css";
 @import "./styles/lanes.css";
 @import "./styles/trays.css";
+@import "./styles/results.css";
 
 @palette { color: #b4501e; gray: warm }

@@ -1,4 +1,5 @@
 import icons { Icon }
+import ./views/results { Results }
 import ./views/timeline { Timeline }
 import ./views/trays { Trays }
 
@@ -10,6 +11,7 @@ view Page() {
     <main>
       <Trays/>
       <Timeline/>
+      <Results/>
     </main>
   </div>
 }

@@ -6,7 +6,7 @@ import ./phase_bars { PhaseBar }
 import ./transport { Playhead, Ruler, Transport }
 
 pub view Timeline() {
-  <section class="timeline panel" aria-label="Timeline">
+  <section id="timeline" class="timeline panel" aria-label="Timeline">
     <Transport/>
     <div class="tracks">
       <Ruler/>
