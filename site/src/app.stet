@@ -1,17 +1,19 @@
-import icons { Icon }
+import widgets/toasts
+import widgets/tooltips
 import ./views/results { Results }
 import ./views/timeline { Timeline }
+import ./views/top_bar { TopBar }
 import ./views/trays { Trays }
 
 view Page() {
   <div class="app">
-    <header class="top">
-      <h1><Icon name={icons.bean}/>"Coffee Roast Timeline"</h1>
-    </header>
+    <TopBar/>
     <main>
       <Trays/>
       <Timeline/>
       <Results/>
     </main>
+    <toasts.ToastList/>
+    <tooltips.Tooltips/>
   </div>
 }

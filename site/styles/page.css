@@ -28,3 +28,11 @@ body { font-variant-numeric: tabular-nums }
 
 .panel { padding: 0.9rem 1rem; border: 1px solid var(--line); border-radius: 12px; background: var(--panel) }
 .panel h2 { margin: 0; font-size: 1.1rem }
+
+.tools { --gap: 0.15rem }
+
+/* A setting is a label, a slider and a field, in a row. */
+.settings { display: grid; gap: 0.45rem }
+.setting { display: grid; grid-template-columns: 4.4rem minmax(0, 1fr) 5.75rem; align-items: center; gap: 0.5rem; font-size: 0.9rem }
+.setting input { width: 100%; min-width: 0 }
+.setting .input input { text-align: end }

@@ -1,16 +1,22 @@
 /* The batches' cards, and the beans in them. */
 
-.trays { display: grid; grid-template-columns: repeat(auto-fit, minmax(17rem, 1fr)); gap: 0.85rem }
-.tray { position: relative; display: flex; align-items: center; gap: 0.8rem; padding: 0.6rem 0.7rem }
+.trays { display: flex; flex-wrap: wrap; gap: 0.85rem; outline: none }
+.tray { position: relative; display: flex; flex: 1 1 19rem; min-width: 0; align-items: center; gap: 0.8rem; padding: 0.6rem 0.7rem }
 .tray:hover { border-color: var(--batch) }
 .tray.followed { border-color: var(--batch); box-shadow: 0 0 0 1px var(--batch) }
-.tray .about { min-width: 0 }
+.tray .about { flex: 1; min-width: 0 }
+.tray h2 { padding-right: 1.6rem }
 .tray p { margin: 0; font-size: 0.85rem; line-height: 1.35; white-space: nowrap }
 .tray .temperature { font-size: 1.5rem; font-weight: 600; letter-spacing: -0.02em }
 
 /* The name's button covers the whole card. */
 .follow { position: static; display: block; max-width: 100%; overflow: hidden; background: none; color: var(--batch); font: inherit; text-overflow: ellipsis; white-space: nowrap }
 .follow::after { content: ""; position: absolute; inset: 0 }
+
+.edit-batch { position: absolute; top: 0.4rem; right: 0.4rem }
+.batch-editor { --popover-width: 21rem }
+.problems { position: absolute; bottom: 0.5rem; left: 0.5rem; text-decoration: none }
+.add-batch { height: auto; border: 1px dashed var(--input); border-radius: 12px }
 
 .beans { flex: none; width: 8.25rem; height: 8.25rem; overflow: visible }
 .dish { fill: light-dark(#f1e9dc, #8d8176); stroke: light-dark(#d9ccb8, #554a42); stroke-width: 2 }

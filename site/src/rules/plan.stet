@@ -1,5 +1,5 @@
 import json { Json }
-import ./batch { Batch }
+import ./batch { Batch, BatchId, most_batches }
 import ./recipe { Recipe }
 
 // All that the roaster has entered: one recipe, and the batches to preview it on.
@@ -11,3 +11,19 @@ pub data Plan { recipe: Recipe, batches: List<Batch> }
 pub Plan is Json
 
 fn are_distinct(ids: [Int]) -> Bool { Set.of(ids).size == ids.size }
+
+// Adds an ordinary batch, unless there's no room, and returns its id.
+pub fn Plan.add_batch(edit self) -> BatchId? {
+  id = try List.filled_by(most_batches, i => i).first_where(i => @batches.all(it => it.id != i))
+  @batches.push(Batch { id, name: "Batch {id + 1}", grams: 350, moisture: 110 })
+  id
+}
+
+pub fn Plan.change_batch(edit self, id: BatchId, change: fn(edit Batch)) {
+  if edit @batches.first_where(batch => batch.id == id) is some(batch) { change(edit batch) }
+}
+
+// The last batch stays, since there would be nothing to preview without it.
+pub fn Plan.remove_batch(edit self, id: BatchId) {
+  if @batches.size > 1 { @batches.retain(batch => batch.id != id) }
+}

@@ -1,15 +1,29 @@
 // The batches side by side, as they are under the playhead.
+import icons { Icon }
+import ../rules/batch { most_batches }
 import ../rules/color { shade_name }
+import ../rules/findings { findings }
 import ../rules/phases { Phases }
 import ../rules/roast { Roast }
 import ../rules/wording { clock, degrees, tenths }
 import ../state/bench
 import ../state/playback
+import ./batch_editor { BatchEditor, add_batch }
 import ./beans { Beans }
 
 pub view Trays() {
-  <section class="trays" aria-label="Batches">
+  <section class="trays" tabindex="-1" aria-label="Batches">
     for roast in bench.roasts key roast.batch.id { <Tray roast={roast}/> }
+    if bench.roasts.size < most_batches {
+      <button
+        class="add-batch ghost"
+        aria-label="Add a batch"
+        data-tip="Add a batch"
+        on.click={add_batch()}
+      >
+        <Icon name={icons.plus}/>
+      </button>
+    }
   </section>
 }
 
@@ -17,6 +31,7 @@ view Tray(roast: Roast) {
   live batch = roast.batch
   live is_followed = @batch.id == bench.followed.batch.id
   live phases = Phases(roast)
+  live problems = findings(roast).size
   live reading = roast.at(playback.now)
 
   <article class="tray panel batch-{@batch.id}" class.followed={@is_followed}>
@@ -41,5 +56,15 @@ view Tray(roast: Roast) {
         <p class="dials muted">"{shade_name(@reading.darkness)}, color {@reading.darkness}"</p>
       }
     </div>
+    <BatchEditor batch={@batch}/>
+    if @problems > 0 {
+      <a
+        class="problems badge warning"
+        href="#findings-{@batch.id}"
+        aria-label="{@problems.with_noun("finding", "findings")} for {@batch.name}"
+      >
+        <Icon name={icons.triangle_alert}/>"{@problems}"
+      </a>
+    }
   </article>
 }

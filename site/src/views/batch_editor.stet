@@ -1,0 +1,57 @@
+import icons { Icon }
+import widgets/menus
+import ../rules/batch { Batch, BatchId }
+import ../state/bench
+import ./fields { NameField, Setting }
+
+pub fn add_batch() {
+  var added: BatchId? = none
+  bench.change(plan => added = plan.add_batch())
+  id = added else return
+  bench.follow(id)
+  menus.open_menu("edit-batch-{id}")
+}
+
+pub view BatchEditor(batch: Batch) {
+  fn preview(change: fn(edit Batch)) { bench.preview(plan => plan.change_batch(batch.id, change)) }
+
+  <menus.Popover
+    id="edit-batch-{batch.id}"
+    class="edit-batch ghost icon small"
+    aria-label="Edit {batch.name}"
+    popup_label="Edit {batch.name}"
+    popup_class="batch-editor"
+  >
+    view label() { <Icon name={icons.pencil}/> }
+    <div class="settings">
+      <NameField
+        aria-label="Batch name"
+        name={batch.name}
+        on.rename={bench.change(plan => plan.change_batch(batch.id, it => it.name = value))}
+      />
+      <Setting
+        label="Weight"
+        amount={batch.grams}
+        least={100}
+        most={600}
+        unit={:grams}
+        on.adjust={preview(it => it.grams = value)}
+      />
+      <Setting
+        label="Moisture"
+        amount={batch.moisture}
+        least={70}
+        most={150}
+        unit={:moisture}
+        on.adjust={preview(it => it.moisture = value)}
+      />
+      <button
+        class="ghost small"
+        disabled={bench.roasts.size == 1}
+        on.click={bench.change(plan => plan.remove_batch(batch.id))}
+      >
+        <Icon name={icons.trash_2}/>"Remove this batch"
+      </button>
+    </div>
+  </menus.Popover>
+}

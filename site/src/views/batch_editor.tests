@@ -1,0 +1,83 @@
+import test_tabs { BrowserTab, css, open_blank_tab, open_tab }
+
+with test_tabs
+
+const names = css(".follow")
+
+fn sample(tab: BrowserTab) -> Text { tab.texts(css(".batch-0 .sample")).join("") }
+
+fn weigh(tab: BrowserTab, grams: Str) {
+  tab.type("Weight", grams)
+  tab.press("enter")
+}
+
+test "a batch that's made like another roasts like it, and is kept after a reload" {
+  tab = open_tab("/")
+  tab.click("Edit Alto Sol")
+  weigh(tab, "420")
+  tab.type("Moisture slider", "125")
+  tab.type("Batch name", " Twin ")
+  tab.press("enter")
+  tab.reload()
+  expect tab.texts(css(".results tbody tr"))[0]
+    == "Twin 4:56 39% 6:08 48% 1:40 13% 12:44 201.5 °C Light 73"
+  expect tab.is_visible("1 finding for Twin")
+}
+
+test "a weight or a name that won't do is refused, with the reason" {
+  tab = open_tab("/")
+  tab.click("Edit Alto Sol")
+  weigh(tab, "9000")
+  expect tab.is_visible("Weight has to be from 100 to 600 g.") and tab.value("Weight") == "220"
+  tab.type("Batch name", "  ")
+  tab.press("enter")
+  expect tab.value("Batch name") == "Alto Sol" and tab.is_disabled("Undo")
+}
+
+test "there can be from one batch to six" {
+  tab = open_tab("/")
+  for _ in 0..3 {
+    tab.click("Add a batch")
+    tab.press("escape")
+  }
+
+  expect tab.count(names) == 6 and not tab.is_visible("Add a batch")
+  for name in ["Batch 6", "La Loma", "Batch 4", "Alto Sol", "Batch 5"] {
+    tab.click("Edit {name}")
+    tab.click("Remove this batch")
+  }
+
+  tab.click("Edit Río Claro")
+  expect tab.is_disabled("Remove this batch")
+  expect tab.texts(css(".follow[aria-pressed=true]")) == ["Río Claro"]
+}
+
+test "Undo and Redo go back and forth a change at a time" {
+  tab = open_tab("/")
+  tab.click("Edit Alto Sol")
+  weigh(tab, "250")
+  weigh(tab, "260")
+  tab.press("escape")
+  tab.click("Undo")
+  expect sample(tab) == "250 g · 9.5% water"
+  tab.click("Undo")
+  expect sample(tab) == "220 g · 9.5% water" and tab.is_disabled("Undo")
+  tab.click("Redo")
+  expect sample(tab) == "250 g · 9.5% water"
+}
+
+test "two tabs keep each other's changes, and neither can undo the other's" {
+  (first, second) = (open_tab("/"), open_tab("/"))
+  first.click("Edit Alto Sol")
+  weigh(first, "250")
+  second.click("Add a batch")
+  expect first.count(names) == 4 and sample(second) == "250 g · 9.5% water"
+  expect first.is_disabled("Undo")
+}
+
+test "the page still opens if what was saved is damaged" {
+  tab = open_blank_tab()
+  tab.store(:local, "plan", `{"batches":[]}`)
+  tab.visit("/")
+  expect tab.texts(names) == ["Alto Sol", "La Loma", "Río Claro"]
+}

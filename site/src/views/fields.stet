@@ -1,0 +1,50 @@
+import widgets/toasts
+import ../rules/batch { Name }
+import ../rules/units { Unit }
+import ../state/bench
+
+// A slider and a field for one number. The caller previews each value that `on.adjust` gives it,
+// and this commits the last of them.
+pub view Setting(label: Str, amount: Int, least: Int, most: Int, unit: Unit, on.adjust: Int) {
+  fn enter(typed: Str) {
+    if unit.read(typed) is some(number) and least <= number <= most {
+      on.adjust(number)
+      bench.commit()
+    } else {
+      toasts.show(
+        "{label} has to be from {unit.write(least)} to {unit.write(most)} {unit.symbol}.",
+        kind: :warning,
+      )
+    }
+  }
+
+  <div class="setting">
+    <span>{label}</span>
+    <input
+      type="range"
+      aria-label="{label} slider"
+      aria-valuetext="{unit.write(amount)} {unit.symbol}"
+      min={least}
+      max={most}
+      value={amount}
+      on.input={on.adjust(value)}
+      on.change={bench.commit()}
+    />
+    <span class="input">
+      <input aria-label={label} value={unit.write(amount)} on.change={enter(value)}/>
+      {unit.symbol}
+    </span>
+  </div>
+}
+
+pub view NameField(name: Str, on.rename: Name, ...input) {
+  fn enter(typed: Str) {
+    if Name.of(typed.trim()) is some(valid) {
+      on.rename(valid)
+    } else {
+      toasts.show("A name needs 1 to 40 characters.", kind: :warning)
+    }
+  }
+
+  <input maxlength="40" value={name} on.change={enter(value)} .../>
+}
