@@ -38,3 +38,7 @@ pub fn Recipe.cues(self) -> List<Cue> {
 }
 
 pub fn Recipe.drop_step(self) -> Size { @keyframes.size }
+
+pub fn Recipe.set_cue(edit self, step: Size, cue: Cue) {
+  if step == @drop_step() { @drop = cue } else { @keyframes[step].cue = cue }
+}

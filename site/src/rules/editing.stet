@@ -1,0 +1,57 @@
+// Changes to a recipe's list of keyframes.
+import ./batch { Batch }
+import ./cue { Second }
+import ./order { find_jumps }
+import ./recipe { Control, Keyframe, Percent, Recipe }
+import ./retime { natural_cue }
+import ./roast { Roast }
+
+// Positions change as keyframes are reordered, so the page remembers a step by this.
+pub type StepId = keyframe(Size) | drop
+
+pub fn step_of(recipe: Recipe, id: StepId) -> Size? {
+  match id {
+    :keyframe(number) => recipe.keyframes.find_where(keyframe => keyframe.id == number)
+    :drop => recipe.drop_step()
+  }
+}
+
+// Returns the roast's recipe with a new keyframe at about this second, and that keyframe's id.
+pub fn with_keyframe(
+  roast: Roast,
+  control: Control,
+  second: Second,
+  level: Percent,
+) -> (Recipe, Size) {
+  var recipe = roast.recipe
+  var id = 0
+  while recipe.keyframes.any(keyframe => keyframe.id == id) { id += 1 }
+
+  cue = natural_cue(roast, min(second, roast.duration()))
+  recipe.keyframes.push(Keyframe { id, cue, control, level, glide: 20 })
+  move_into_order(edit recipe, recipe.keyframes.size - 1, roast.batch)
+  (recipe, id)
+}
+
+pub fn is_out_of_order(roast: Roast, step: Size) -> Bool {
+  find_jumps(roast.log.fired_at).any(jump => jump.step == step or jump.passed.has(step))
+}
+
+// If a keyframe is out of order in this batch, moves it above the first that fires after it.
+pub fn move_into_order(edit recipe: Recipe, step: Size, batch: Batch) {
+  roast = Roast(recipe, batch)
+  if not is_out_of_order(roast, step) { return }
+
+  var times = roast.log.fired_at[..recipe.keyframes.size].map(fired => fired else -1)
+  second = times.remove(step)
+  keyframe = recipe.keyframes.remove(step)
+  recipe.keyframes.insert(times.find_where(other => other > second) else times.size, keyframe)
+}
+
+// Lists the keyframes as they fire in this roast, with those that never do at the end.
+pub fn in_firing_order(roast: Roast) -> Recipe {
+  steps = List
+    .filled_by(roast.recipe.keyframes.size, step => step)
+    .sorted_by(step => roast.fired_at(step) else Int.max_value())
+  Recipe { ..roast.recipe, keyframes: steps.map(step => roast.recipe.keyframes[step]) }
+}

@@ -1,0 +1,31 @@
+import ./samples { light, recipe_of }
+
+fn ids(recipe: Recipe) -> List<Size> { recipe.keyframes.map(keyframe => keyframe.id) }
+
+const three =
+  recipe_of([(:time(60), :air, 40), (:time(200), :air, 50), (:crack(0), :heat, 50)], :crack(60))
+
+test "a new keyframe goes among the others by when it fires" {
+  (recipe, id) = with_keyframe(Roast(three, light), :heat, 100, 70)
+  expect id == 3 and ids(recipe) == [0, 3, 1, 2]
+  expect recipe.keyframes[1].cue is :temperature(_)
+}
+
+test "a keyframe that's added after the drop fires with it" {
+  (recipe, _) = with_keyframe(Roast(three, light), :heat, 1200, 70)
+  expect recipe.keyframes[3].cue == :crack(60)
+}
+
+test "a keyframe that has been delayed moves down the list" {
+  var recipe = three
+  recipe.set_cue(0, :crack(10))
+  move_into_order(edit recipe, 0, light)
+  expect ids(recipe) == [1, 2, 0]
+}
+
+test "sorting by a batch leaves nothing out of order in it" (recipe: Recipe, batch: Batch) {
+  roast = Roast(recipe, batch)
+  sorted = Roast(in_firing_order(roast), batch)
+  expect sorted.readings == roast.readings and find_jumps(sorted.log.fired_at) == []
+  expect ids(sorted.recipe).sorted() == ids(recipe).sorted()
+}

@@ -1,0 +1,40 @@
+import ./batch { Batch }
+import ./examples { first_plan }
+import ./samples { light, recipe_of }
+
+// In this batch the beans are at 164.96 °C at 5:00, and crack at 7:56.
+fn la_loma() -> Roast { Roast(first_plan.recipe, first_plan.batches[1]) }
+
+test "a moment can be named by each kind of cue" {
+  expect Anchor.all.map(anchor => cue_at(la_loma(), anchor, 300))
+    == [:time(300), :temperature(164), :crack(0)]
+  expect cue_at(la_loma(), :crack, 500) == :crack(24)
+  expect cue_at(la_loma(), :temperature, 0) == :temperature(30)
+}
+
+test "the natural cue is a temperature, and then first crack" {
+  expect [0, 300, 476, 500].map(second => natural_cue(la_loma(), second))
+    == [:time(0), :temperature(164), :crack(0), :crack(24)]
+}
+
+test "beans that are cooling have no milestone to offer" {
+  roast = Roast(recipe_of([(:time(30), :heat, 0)], :time(1200)), light)
+  expect natural_cue(roast, 1100) == :time(1100)
+}
+
+test "tying a recipe to the clock doesn't change that batch's roast" (
+  recipe: Recipe,
+  batch: Batch,
+) {
+  roast = Roast(recipe, batch)
+  expect Roast(tied_to_clock(roast), batch).readings == roast.readings
+}
+
+test "a recipe that's tied to the clock and then the beans is nearly as it was" {
+  by_clock = Roast(tied_to_clock(la_loma()), first_plan.batches[1])
+  expect by_clock.log.cues == [120, 242, 330, 374, 476, 506, 576].map(second => Cue.time(second))
+  expect tied_to_beans(by_clock).cues() == [
+    :temperature(104), :temperature(150), :temperature(171), :temperature(180), :crack(0),
+    :crack(30), :crack(100),
+  ]
+}
