@@ -3,6 +3,7 @@
 @import "./styles/timeline.css";
 @import "./styles/lanes.css";
 @import "./styles/trays.css";
+@import "./styles/recipe.css";
 @import "./styles/results.css";
 
 @palette { color: #b4501e; gray: warm }

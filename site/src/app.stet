@@ -1,5 +1,6 @@
 import widgets/toasts
 import widgets/tooltips
+import ./views/recipe_panel { RecipePanel }
 import ./views/results { Results }
 import ./views/timeline { Timeline }
 import ./views/top_bar { TopBar }
@@ -11,6 +12,7 @@ view Page() {
     <main>
       <Trays/>
       <Timeline/>
+      <RecipePanel/>
       <Results/>
     </main>
     <toasts.ToastList/>

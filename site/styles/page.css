@@ -33,6 +33,14 @@ body { font-variant-numeric: tabular-nums }
 
 /* A setting is a label, a slider and a field, in a row. */
 .settings { display: grid; gap: 0.45rem }
-.setting { display: grid; grid-template-columns: 4.4rem minmax(0, 1fr) 5.75rem; align-items: center; gap: 0.5rem; font-size: 0.9rem }
+.setting { display: grid; grid-template-columns: 4.4rem minmax(0, 1fr) 5.4rem; align-items: center; gap: 0.5rem; font-size: 0.9rem }
 .setting input { width: 100%; min-width: 0 }
-.setting .input input { text-align: end }
+.setting .input { gap: 0.25rem; padding-right: 0.45rem }
+.setting .input input { padding-inline: 0.3rem 0; text-align: end }
+.setting .input span { flex: 0 0 1.5rem; padding: 0; color: var(--muted-foreground); font-size: 0.8rem }
+
+@media (width >= 70rem) {
+  .app > main { grid-template-columns: minmax(0, 1fr) 23rem }
+  .app > main > * { grid-column: 1 }
+  .app > main > .recipe { position: sticky; top: 0.85rem; grid-area: 1 / 2 / 4; align-self: start; max-height: calc(100vh - 1.7rem); overflow-y: auto }
+}

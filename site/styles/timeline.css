@@ -24,6 +24,7 @@
 .mark { position: absolute; z-index: 1; translate: -50% 50%; pointer-events: none }
 .crack { width: 9px; height: 9px; rotate: 45deg; border: 2px solid var(--batch); background: var(--panel) }
 .rider { width: 14px; height: 14px; border: 2px solid var(--batch); border-radius: 50% }
+.firing::after { content: attr(data-step); display: block; min-width: 1.15rem; border-radius: 0.6rem; background: var(--batch); color: var(--panel); font-weight: 600; line-height: 1.15rem; text-align: center }
 
 /* The playhead, and the controls that move it. */
 

@@ -1,10 +1,11 @@
 import json { Json }
 import ./batch { Batch, BatchId, most_batches }
-import ./recipe { Recipe }
+import ./recipe { Recipe, most_keyframes }
 
 // All that the roaster has entered: one recipe, and the batches to preview it on.
 pub data Plan { recipe: Recipe, batches: List<Batch> }
   where not batches.is_empty()
+    and recipe.keyframes.size <= most_keyframes
     and are_distinct(batches.map(batch => batch.id))
     and are_distinct(recipe.keyframes.map(keyframe => keyframe.id))
 

@@ -5,6 +5,9 @@ import ./cue { Cue, Second }
 pub type Percent = Int where 0 <= it <= 100
 pub type Preheat = Int where 100 <= it <= 250
 
+// That's many more than a person could follow by hand, and few enough to preview at once.
+pub const most_keyframes = 50
+
 pub table Control | label: Str {
   heat            | "Heat"
   air             | "Air"

@@ -6,6 +6,7 @@ import ../rules/stalls { find_stalls }
 import ../state/axis
 import ../state/bench
 import ../state/playback
+import ../state/steps
 import ./drawing { MinuteLines, Plot, points }
 
 const degrees_per_line = 50
@@ -61,6 +62,9 @@ pub view Chart() {
         <Mark class="crack" roast={roast} second={second}/>
       }
       <BeanMark roast={roast}/>
+      if steps.chosen_step is some(step) and roast.fired_at(step) is some(second) {
+        <Mark class="firing" roast={roast} second={second} data-step={step + 1}/>
+      }
     }
   </div>
 }

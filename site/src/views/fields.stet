@@ -4,8 +4,16 @@ import ../rules/units { Unit }
 import ../state/bench
 
 // A slider and a field for one number. The caller previews each value that `on.adjust` gives it,
-// and this commits the last of them.
-pub view Setting(label: Str, amount: Int, least: Int, most: Int, unit: Unit, on.adjust: Int) {
+// and this commits the last of them. A slider stops at `slides_to`, if few people need more.
+pub view Setting(
+  label: Str,
+  amount: Int,
+  most: Int,
+  unit: Unit,
+  least: Int = 0,
+  slides_to: Int? = none,
+  on.adjust: Int,
+) {
   fn enter(typed: Str) {
     if unit.read(typed) is some(number) and least <= number <= most {
       on.adjust(number)
@@ -25,14 +33,14 @@ pub view Setting(label: Str, amount: Int, least: Int, most: Int, unit: Unit, on.
       aria-label="{label} slider"
       aria-valuetext="{unit.write(amount)} {unit.symbol}"
       min={least}
-      max={most}
+      max={slides_to else most}
       value={amount}
       on.input={on.adjust(value)}
       on.change={bench.commit()}
     />
     <span class="input">
       <input aria-label={label} value={unit.write(amount)} on.change={enter(value)}/>
-      {unit.symbol}
+      <span>{unit.symbol}</span>
     </span>
   </div>
 }

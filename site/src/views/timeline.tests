@@ -15,6 +15,7 @@ test "a lane shows each batch's own heat or air" {
 
 test "the phase bars give each length, and lie end to end" {
   tab = open_tab("/")
+  tab.resize(1800, 900)  // In a narrower window, a short phase has no room for its name.
   expect tab.texts(css(".phases.batch-0 .phase"))
     == ["Drying 3:29", "Browning 2:48", "Development 1:40"]
   expect tab.texts(css(".phases.batch-2 .phase"))

@@ -1,0 +1,47 @@
+// The step that's being edited, and the changes that can be made to the recipe's steps.
+import widgets/toasts
+import ../rules/cue { Cue, Second }
+import ../rules/editing { StepId, step_of, with_keyframe }
+import ../rules/recipe { Control, Keyframe, Percent, Recipe, most_keyframes }
+import ./bench
+import ./playback
+
+pub var chosen: StepId? = none
+
+// It's none too if the chosen keyframe has gone, as after an Undo.
+pub live chosen_step = @chosen.map(id => step_of(bench.plan.recipe, id)) else none
+
+pub fn choose(id: StepId?) { @chosen = id }
+
+pub fn set_recipe(recipe: Recipe) { bench.change(plan => plan.recipe = recipe) }
+
+pub fn preview_cue(id: StepId, cue: Cue) {
+  bench.preview(plan => plan.recipe.set_cue(step_of(plan.recipe, id) else return, cue))
+}
+
+pub fn preview_keyframe(id: Size, change: fn(edit Keyframe)) {
+  bench.preview(plan => {
+    if edit plan.recipe.keyframes.first_where(it => it.id == id) is some(keyframe) {
+      change(edit keyframe)
+    }
+  })
+}
+
+pub fn add(control: Control, second: Second, level: Percent) {
+  if bench.plan.recipe.keyframes.size == most_keyframes {
+    return toasts.show("A recipe can have up to {most_keyframes} keyframes.", kind: :warning)
+  }
+
+  (recipe, id) = with_keyframe(bench.followed, control, second, level)
+  set_recipe(recipe)
+  choose(:keyframe(id))
+}
+
+pub fn add_at_playhead(control: Control) {
+  add(control, playback.now, bench.followed.at(playback.now).level(control))
+}
+
+pub fn remove(id: Size) {
+  bench.change(plan => plan.recipe.keyframes.retain(keyframe => keyframe.id != id))
+  choose(none)
+}

@@ -1,0 +1,134 @@
+// The recipe as a list, in the order in which its steps are meant to fire.
+import icons { Icon }
+import extra/sortable { Sortable }
+import ../rules/editing { StepId, is_out_of_order, step_of }
+import ../rules/recipe { Control, Keyframe }
+import ../rules/retime { anchor_of }
+import ../rules/wording { clock }
+import ../state/bench
+import ../state/playback
+import ../state/steps
+import ./fields { NameField }
+import ./step_editor { ChargeEditor, DropEditor, KeyframeEditor }
+import ./symbols { AnchorIcon, ControlIcon }
+
+live recipe = bench.plan.recipe
+
+pub view RecipePanel() {
+  <section class="recipe panel" aria-label="Recipe" tabindex="-1">
+    <NameField
+      class="recipe-name"
+      aria-label="Recipe name"
+      name={@recipe.name}
+      on.rename={bench.change(plan => plan.recipe.name = value)}
+    />
+    <p class="hint muted">
+      "Steps are listed as you mean them to fire. The times are {bench.followed.batch.name}'s."
+    </p>
+    <div class="steps">
+      <ChargeRow/>
+      <Sortable
+        items={@recipe.keyframes}
+        id={keyframe => keyframe.id}
+        name={keyframe => wording.change(keyframe)}
+        label="Keyframes"
+        class="keyframes"
+        by_handle_only
+        on.move={bench.change(plan => value.apply(edit plan.recipe.keyframes, it => it.id))}
+      >
+        view row(keyframe) { <KeyframeRow keyframe={keyframe}/> }
+      </Sortable>
+      if @recipe.keyframes.is_empty() {
+        <p class="no-keyframes muted">
+          "There are no keyframes yet, so the heat and air never change."
+        </p>
+      }
+      <StepRow id={:drop} step={@recipe.drop_step()} title="Drop">
+        <DropEditor recipe={@recipe}/>
+      </StepRow>
+    </div>
+    <div class="add-steps" role="group" aria-label="Add a keyframe at the playhead">
+      for control in Control.all {
+        <button
+          data-tip="At the playhead, {clock(playback.now)}"
+          on.click={steps.add_at_playhead(control)}
+        >
+          <ControlIcon control={control}/>"Add {control.name}"
+        </button>
+      }
+    </div>
+  </section>
+}
+
+view ChargeRow() {
+  var is_open = false
+
+  <div class="step" class.open={@is_open}>
+    <button
+      class="plain summary"
+      aria-label="Charge"
+      aria-expanded={@is_open}
+      on.click={@is_open = not @is_open}
+    >
+      <span class="number"><Icon name={icons.bean}/></span>
+      <span class="what">
+        <b>"Charge "</b>
+        <small>"{@recipe.preheat} °C drum, {@recipe.heat}% heat, {@recipe.air}% air"</small>
+      </span>
+      <span class="when">"0:00"</span>
+    </button>
+    if @is_open { <ChargeEditor recipe={@recipe}/> }
+  </div>
+}
+
+view KeyframeRow(keyframe: Keyframe) {
+  step = step_of(@recipe, :keyframe(keyframe.id)) else return
+
+  <StepRow
+    class="lane-{keyframe.control.name}"
+    id={:keyframe(keyframe.id)}
+    step={step}
+    title={wording.change(keyframe)}
+  >
+    <KeyframeEditor keyframe={keyframe} step={step}/>
+  </StepRow>
+}
+
+// `children` is the step's editor, which shows while the step is chosen.
+view StepRow(id: StepId, step: Size, title: Str, children: view(), ...div) {
+  live cue = bench.followed.log.cues[step]
+  live fired = bench.followed.fired_at(step)
+  live is_open = steps.chosen == id
+
+  <div
+    class="step"
+    class.open={@is_open}
+    class.fired={@fired is some(second) and second <= playback.now}
+    ...
+  >
+    <button
+      class="plain summary"
+      aria-label="Step {step + 1}: {wording.step(@recipe, step)}"
+      aria-expanded={@is_open}
+      on.click={steps.choose(if @is_open { none } else { some(id) })}
+    >
+      <span class="number">"{step + 1}"</span>
+      <span class="what">
+        <b>"{title} "</b>
+        <small><AnchorIcon anchor={anchor_of(@cue)}/>"at {wording.milestone(@cue)}"</small>
+      </span>
+      <Warning step={step}/>
+      <span class="when">{@fired.map(second => clock(second)) else "never"}</span>
+    </button>
+    if @is_open { children() }
+  </div>
+}
+
+// Flags a step that goes wrong in any batch, and not just in the followed one.
+view Warning(step: Size) {
+  if bench.roasts.any(roast => roast.fired_at(step) is none) {
+    <span class="badge danger">"Left waiting"</span>
+  } else if bench.roasts.any(roast => is_out_of_order(roast, step)) {
+    <span class="badge warning">"Out of order"</span>
+  }
+}

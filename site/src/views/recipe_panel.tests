@@ -1,0 +1,93 @@
+import test_tabs { BrowserTab, css, open_tab }
+
+with test_tabs
+
+const times = css(".step .when")
+
+fn enter(tab: BrowserTab, field: Str, text: Str) {
+  tab.type(field, text)
+  tab.press("enter")
+}
+
+test "the steps have the followed batch's times, and light up as the playhead passes" {
+  tab = open_tab("/")
+  expect tab.texts(times) == ["0:00", "2:00", "4:02", "5:30", "6:14", "7:56", "8:26", "9:36"]
+  tab.click("Alto Sol")
+  expect tab.texts(times) == ["0:00", "2:00", "3:29", "5:30", "5:11", "6:17", "6:47", "7:57"]
+  tab.type("Playhead", "311")
+  expect tab.texts(css(".step.fired .number")) == ["1", "2", "4"]
+}
+
+test "a step says when it fires in each batch" {
+  tab = open_tab("/")
+  tab.click("Step 4: Heat to 55% at 180 °C")
+  expect tab.texts(css(".firing-times li")) == ["Alto Sol 5:11", "La Loma 6:14", "Río Claro 8:05"]
+  expect tab.count(css(".firing")) == 3
+}
+
+test "tying a step to a temperature keeps its place, and mends the order" {
+  tab = open_tab("/")
+  expect tab.texts(css(".step .badge")) == ["Out of order", "Out of order"]
+  tab.click("Step 3: Air to 60% at 5:30")
+  tab.click("Temperature")
+  expect tab.value("Beans at") == "171" and tab.count(css(".step .badge")) == 0
+}
+
+test "a step that waits too long is reported in each batch that leaves it waiting" {
+  tab = open_tab("/")
+  tab.click("Step 3: Air to 60% at 5:30")
+  enter(tab, "Time", "11:00")
+  expect tab.texts(css(".firing-times b")) == ["never", "never", "11:00"]
+  expect tab.texts(css(".finding-unreached h4")) == ["Never reaches 11:00", "Never reaches 11:00"]
+  expect tab.texts(css("#findings-0 li")) == ["Step 3: Air to 60% at 11:00"]
+}
+
+test "an early drop shortens every roast" {
+  tab = open_tab("/")
+  tab.click("Step 7: Drop at first crack + 1:40")
+  tab.click("Clock")
+  enter(tab, "Time", "4:00")
+  expect tab.texts(css(".phase b")) == ["3:29", "0:31", "4:00", "4:00"]
+  expect tab.texts(css(".now")) == ["4:00"]
+  expect tab.texts(css("#findings-0 li")).has("Step 5: Heat to 35% at first crack")
+}
+
+test "a keyframe is added at the playhead, changed and deleted" {
+  tab = open_tab("/")
+  tab.type("Playhead", "300")
+  tab.click("Add heat")
+  expect tab.is_visible("Step 3: Heat to 75% at 164 °C")
+  enter(tab, "Level", "40")
+  enter(tab, "Glide", "0:00")
+  expect tab.texts(css(".batch-1 .dials")) == ["Heat 40% · Air 45%"]
+  tab.click("Delete step 3")
+  expect tab.texts(css(".batch-1 .dials")) == ["Heat 75% · Air 45%"] and tab.count(times) == 8
+}
+
+test "what's half typed for one step doesn't go to the next" {
+  tab = open_tab("/")
+  tab.click("Step 1: Air to 45% at 2:00")
+  tab.type("Level", "12")
+  tab.click("Step 3: Air to 60% at 5:30")
+  expect tab.value("Level") == "60" and tab.is_visible("Step 1: Air to 12% at 2:00")
+}
+
+test "the charge sets how every roast begins" {
+  tab = open_tab("/")
+  tab.click("Back to the start")
+  tab.click("Charge")
+  enter(tab, "First heat", "70")
+  enter(tab, "First air", "10")
+  enter(tab, "Preheat", "180")
+  expect tab.texts(css(".batch-2 .dials")) == ["Heat 70% · Air 10%"]
+  expect (tab.attribute(css(".drum"), "points") else "").starts_with("0,180 ")
+}
+
+test "reordering the list changes which batches are out of order" {
+  tab = open_tab("/")
+  tab.press_in(css(".steps li:nth-child(3) button:not(.summary)"), "space")
+  tab.press("down")
+  tab.press("space")
+  expect tab.is_visible("Step 4: Air to 60% at 5:30")
+  expect [0, 1, 2].map(id => tab.count(css("#findings-{id} .finding-out_of_order"))) == [0, 1, 1]
+}
