@@ -1,5 +1,6 @@
 import widgets/toasts
 import widgets/tooltips
+import ./state/dragging
 import ./views/recipe_panel { RecipePanel }
 import ./views/results { Results }
 import ./views/timeline { Timeline }
@@ -7,7 +8,7 @@ import ./views/top_bar { TopBar }
 import ./views/trays { Trays }
 
 view Page() {
-  <div class="app">
+  <div class="app" on.keydown.escape={if dragging.is_dragging { dragging.cancel() }}>
     <TopBar/>
     <main>
       <Trays/>

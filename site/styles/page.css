@@ -19,6 +19,9 @@ body { font-variant-numeric: tabular-nums }
 .batch-4 { --batch: light-dark(#7446d2, #bda0ff) }
 .batch-5 { --batch: light-dark(#4d5d6b, #b3c2cf) }
 
+.control-heat { --control: light-dark(#c2410c, #fb923c) }
+.control-air { --control: light-dark(#0e7490, #67cbe6) }
+
 .app { max-width: 110rem; margin-inline: auto; padding: 0 1.25rem 2rem }
 .app > main { display: grid; grid-template-columns: minmax(0, 1fr); gap: 0.85rem }
 

@@ -14,7 +14,8 @@ var draft: Plan? = none
 
 live saved = storage.slot("plan", first_plan, on.outside_change: forget_history())
 
-pub live plan = @draft else @saved.value
+pub live saved_plan = @saved.value
+pub live plan = @draft else @saved_plan
 pub live can_undo = @history.can_undo()
 pub live can_redo = @history.can_redo()
 pub live roasts = @plan.batches.map(batch => Roast(@plan.recipe, batch))

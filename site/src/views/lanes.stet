@@ -1,12 +1,26 @@
-// A lane shows how one control moves in each batch.
+// A lane shows how one control moves in each batch, and holds its keyframes.
 import ../rules/recipe { Control }
 import ../rules/roast { Roast }
+import ../state/axis
 import ../state/bench
+import ../state/steps
 import ./drawing { MinuteLines, Plot, points }
+import ./handles { Handle, HandleTrack }
 import ./symbols { ControlIcon }
 
 pub view Lane(control: Control) {
-  <div class="track lane lane-{control.name}" role="group" aria-label="{control.label} keyframes">
+  fn add_keyframe(event: PointerEvent) {
+    if event.x < 0.0 { return }  // The label hangs outside the lane.
+    level = (100.0 - event.y / max(event.height, 1.0) * 100.0).round().to_int_clamped(0, 100)
+    steps.add(control, min(axis.seconds_in(event.x, event.width), bench.longest), level)
+  }
+
+  <HandleTrack
+    class="lane lane-{control.name} control-{control.name}"
+    aria-label="{control.label} keyframes"
+    tabindex="-1"
+    on.dblclick={add_keyframe(event)}
+  >
     <span class="label"><ControlIcon control={control}/>{control.label}</span>
     <Plot top={100}>
       <MinuteLines top={100}/>
@@ -22,7 +36,12 @@ pub view Lane(control: Control) {
         />
       }
     </Plot>
-  </div>
+    for step, keyframe in bench.plan.recipe.keyframes {
+      if keyframe.control == control {
+        <Handle id={:keyframe(keyframe.id)} step={step} height={keyframe.level}/>
+      }
+    }
+  </HandleTrack>
 }
 
 fn level_line(roast: Roast, control: Control) -> Text {

@@ -2,16 +2,14 @@ import ../rules/phases { Phase, Phases }
 import ../rules/roast { Roast }
 import ../rules/wording { clock }
 import ../state/axis
+import ../state/bench
+import ./handles { Handle, HandleTrack }
 
-// A batch's phases, end to end along the time axis.
+// A batch's phases, end to end along the time axis. The followed one ends in the drop's handle.
 pub view PhaseBar(roast: Roast) {
   live phases = Phases(roast)
 
-  <div
-    class="track phases batch-{roast.batch.id}"
-    role="group"
-    aria-label="Phases of {roast.batch.name}"
-  >
+  <HandleTrack class="phases batch-{roast.batch.id}" aria-label="Phases of {roast.batch.name}">
     <span class="label">{roast.batch.name}</span>
     for phase in Phase.all {
       length = @phases.length(phase)
@@ -25,5 +23,8 @@ pub view PhaseBar(roast: Roast) {
         </div>
       }
     }
-  </div>
+    if roast.batch.id == bench.followed.batch.id {
+      <Handle id={:drop} step={roast.recipe.drop_step()} height={50}/>
+    }
+  </HandleTrack>
 }

@@ -85,7 +85,7 @@ view KeyframeRow(keyframe: Keyframe) {
   step = step_of(@recipe, :keyframe(keyframe.id)) else return
 
   <StepRow
-    class="lane-{keyframe.control.name}"
+    class="control-{keyframe.control.name}"
     id={:keyframe(keyframe.id)}
     step={step}
     title={wording.change(keyframe)}

@@ -2,6 +2,7 @@
 import icons { Icon }
 import ../rules/cue { Cue, time_limit }
 import ../rules/editing { StepId }
+import ../rules/moving { place_of }
 import ../rules/recipe { Keyframe, Recipe }
 import ../rules/retime { Anchor, anchor_of, cue_at }
 import ../rules/wording { clock }
@@ -82,8 +83,7 @@ view CueEditor(id: StepId, step: Size, cue: Cue) {
   // The step stays where it is in the followed batch, as nearly as its new kind of cue allows.
   fn tie_to(anchor: Anchor) {
     if anchor == anchor_of(cue) { return }
-    second = bench.followed.fired_at(step) else bench.followed.duration()
-    steps.preview_cue(id, cue_at(bench.followed, anchor, second))
+    steps.preview_cue(id, cue_at(bench.followed, anchor, place_of(bench.followed, step)))
     bench.commit()
   }
 

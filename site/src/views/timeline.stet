@@ -15,5 +15,10 @@ pub view Timeline() {
       for roast in bench.roasts key roast.batch.id { <PhaseBar roast={roast}/> }
       <Playhead/>
     </div>
+    <p class="hint muted">
+      "Drag a keyframe to move it, or double-click a lane to add one. They're placed for "
+      <b class="batch-name batch-{bench.followed.batch.id}">{bench.followed.batch.name}</b>
+      ", and you can choose another batch above."
+    </p>
   </section>
 }

@@ -1,0 +1,64 @@
+// What it does to a recipe to move one of its steps on a batch's timeline.
+import ./cue { Cue, Second, time_limit }
+import ./editing { is_out_of_order, move_into_order }
+import ./recipe { Recipe }
+import ./retime { anchor_of, cue_at }
+import ./roast { Roast }
+
+// A step changes the curve from the moment that it fires, so its new cue can't be read off the
+// curve as it's drawn. `guide` is the roast as it would go if the step never fired, which is just
+// how it will go until the step's new moment.
+pub type Move { roast: Roast, step: Size, guide: Roast }
+
+pub fn Move.new(roast: Roast, step: Size) -> Move {
+  var without = roast.recipe
+  if step == without.drop_step() {
+    without.drop = :time(time_limit)
+  } else {
+    _ = without.keyframes.remove(step)
+  }
+
+  Move { roast, step, guide: Roast(without, roast.batch) }
+}
+
+// Where a step is on the timeline. One that never fires waits at the end of the roast.
+pub fn place_of(roast: Roast, step: Size) -> Second { roast.fired_at(step) else roast.duration() }
+
+// Returns the recipe with the step moved later and raised. It keeps its kind of cue.
+pub fn Move.by(self, seconds: Int, percent: Int) -> Recipe {
+  cue = @roast.log.cues[@step]
+  if seconds == 0 or (cue is :crack(_) and @guide.log.first_crack is none) {
+    return @changed(cue, percent)
+  }
+
+  second = (place_of(@roast, @step) + seconds).clamp(0, @guide.duration())
+  @changed(cue_at(@guide, anchor_of(cue), second), percent)
+}
+
+// The same by the keys, where a notch is five seconds, a degree or one percent.
+pub fn Move.nudged(self, later: Int, higher: Int) -> Recipe {
+  cue: Cue = match @roast.log.cues[@step] {
+    :time(second) => :time((second + 5 * later).clamp(0, time_limit))
+    :temperature(degrees) => :temperature((degrees + later).clamp(30, 250))
+    :crack(delay) => :crack((delay + 5 * later).clamp(0, time_limit))
+  }
+
+  @changed(cue, higher)
+}
+
+// Someone who takes a step past its neighbor means it to come after, so the list follows. A step
+// that was out of order already is left where it's listed, since they may be mending that.
+pub fn Move.settled(self, take moved: Recipe) -> Recipe {
+  if not is_out_of_order(@roast, @step) { move_into_order(edit moved, @step, @roast.batch) }
+  moved
+}
+
+fn Move.changed(self, cue: Cue, percent: Int) -> Recipe {
+  var recipe = @roast.recipe
+  recipe.set_cue(@step, cue)
+  if edit recipe.keyframes.get(@step) is some(keyframe) {
+    keyframe.level = (keyframe.level + percent).clamp(0, 100)
+  }
+
+  recipe
+}

@@ -1,0 +1,102 @@
+import test_tabs { BrowserTab, css, open_blank_tab, open_tab }
+
+with test_tabs
+
+fn open_wide() -> BrowserTab {
+  tab = open_tab("/")
+  tab.resize(1500, 1000)
+  tab
+}
+
+// Points at a second and a level in a lane, whose axis is 14 minutes long.
+fn point(tab: BrowserTab, lane: Str, second: Int, level: Int) {
+  box = tab.bounding_box(css(lane))
+  tab.point_at(css(lane), box.width * F64(second) / 840.0, box.height * F64(100 - level) / 100.0)
+}
+
+fn lift_first_step(tab: BrowserTab, second: Int, level: Int) {
+  point(tab, ".lane-air", 120, 45)
+  tab.pointer_down()
+  point(tab, ".lane-air", 140, 45)
+  point(tab, ".lane-air", second, level)
+}
+
+test "a drag past other keyframes moves the step down the list, as one change" {
+  tab = open_wide()
+  lift_first_step(tab, 420, 70)
+  expect tab.is_visible("Step 1: Air to 70% at 7:00")
+  tab.pointer_up()
+  expect tab.is_visible("Step 4: Air to 70% at 7:00") and tab.count(css("#findings-1 h4")) == 0
+  tab.click("Undo")
+  expect tab.is_visible("Step 1: Air to 45% at 2:00") and tab.is_disabled("Undo")
+}
+
+test "a keyframe that's tied to a temperature stays tied to one" {
+  tab = open_wide()
+  point(tab, ".lane-heat", 242, 75)
+  tab.pointer_down()
+  point(tab, ".lane-heat", 181, 75)
+  tab.pointer_up()
+  expect tab.is_visible("Step 2: Heat to 75% at 130 °C")
+}
+
+test "Escape gives up a drag, and a click only chooses" {
+  tab = open_wide()
+  lift_first_step(tab, 420, 70)
+  tab.press("escape")
+  point(tab, ".lane-air", 450, 80)
+  tab.pointer_up()
+  expect tab.is_visible("Step 1: Air to 45% at 2:00")
+  tab.click("Move step 4")
+  expect tab.value("Beans at") == "180" and tab.is_disabled("Undo")
+}
+
+test "a touch that the browser takes over changes nothing" {
+  tab = open_blank_tab()
+  tab.add_touch_screen()
+  tab.visit("/")
+  tab.finger_down("Move step 1", 10.0, 10.0)
+  tab.finger_move("Move step 1", 70.0, 10.0)
+  expect not tab.is_visible("Step 1: Air to 45% at 2:00")
+  tab.cancel_touch()
+  expect tab.is_visible("Step 1: Air to 45% at 2:00") and tab.is_disabled("Undo")
+}
+
+test "another tab's change ends a drag, and isn't overwritten" {
+  (tab, other) = (open_wide(), open_tab("/"))
+  lift_first_step(tab, 420, 70)
+  other.press_in("Move step 2", "delete")
+  point(tab, ".lane-air", 450, 80)
+  tab.pointer_up()
+  expect tab.is_visible("Step 1: Air to 45% at 2:00")
+    and tab.is_visible("Step 2: Air to 60% at 5:30")
+}
+
+test "the drop is dragged by its handle" {
+  tab = open_wide()
+  point(tab, ".phases.batch-1", 590, 50)
+  tab.pointer_down()
+  point(tab, ".phases.batch-1", 620, 50)
+  tab.pointer_up()
+  expect tab.is_visible("Step 7: Drop at first crack + 2:10")
+}
+
+test "the keys move a keyframe, keep the focus on it, and delete it" {
+  tab = open_tab("/")
+  tab.press_in("Move step 2", "shift+down")
+  for _ in 0..7 { tab.press("shift+right") }
+  tab.press("left")
+  expect tab.is_visible("Step 4: Heat to 70% at 184 °C") and tab.is_focused("Move step 4")
+  tab.press("delete")
+  expect tab.count(css(".lane .handle")) == 5
+}
+
+test "a double click adds a keyframe in a lane, but not on another keyframe" {
+  tab = open_wide()
+  tab.double_click("Move step 2")
+  expect tab.count(css(".lane .handle")) == 6
+
+  // The middle of the lane is 7:00, when La Loma is at 188.2 °C.
+  tab.double_click(css(".lane-air"))
+  expect tab.is_visible("Step 5: Air to 50% at 188 °C")
+}
