@@ -31,4 +31,7 @@
 .firing-times { display: flex; flex-wrap: wrap; gap: 0 0.7rem; margin: 0; padding: 0; font-size: 0.8rem; list-style: none }
 .firing-times li { margin: 0 }
 
-.add-steps { display: grid; grid-template-columns: 1fr 1fr; gap: 0.5rem }
+.add-steps, .whole-recipe { display: grid; grid-template-columns: 1fr 1fr; gap: 0.5rem }
+.whole-recipe { margin-top: 0.3rem; padding-top: 0.7rem; border-top: 1px solid var(--line) }
+.whole-recipe button { padding-inline: 0.4rem; font-size: 0.9rem }
+.whole-recipe .hint, .sort-steps { grid-column: 1 / -1 }

@@ -1,9 +1,10 @@
 // The recipe as a list, in the order in which its steps are meant to fire.
 import icons { Icon }
 import extra/sortable { Sortable }
-import ../rules/editing { StepId, is_out_of_order, step_of }
+import ../rules/editing { StepId, in_firing_order, is_out_of_order, step_of }
+import ../rules/order { find_jumps }
 import ../rules/recipe { Control, Keyframe }
-import ../rules/retime { anchor_of }
+import ../rules/retime { anchor_of, tied_to_beans, tied_to_clock }
 import ../rules/wording { clock }
 import ../state/bench
 import ../state/playback
@@ -57,7 +58,31 @@ pub view RecipePanel() {
         </button>
       }
     </div>
+    <WholeRecipe/>
   </section>
+}
+
+view WholeRecipe() {
+  live by_clock = tied_to_clock(bench.followed)
+  live by_beans = tied_to_beans(bench.followed)
+  live sorted = in_firing_order(bench.followed)
+
+  <div class="whole-recipe">
+    <p class="hint muted">
+      "Keep {bench.followed.batch.name}'s timing, and see what the others do:"
+    </p>
+    <button disabled={@by_clock == @recipe} on.click={steps.set_recipe(@by_clock)}>
+      <Icon name={icons.clock}/>"Tie all to the clock"
+    </button>
+    <button disabled={@by_beans == @recipe} on.click={steps.set_recipe(@by_beans)}>
+      <Icon name={icons.bean}/>"Tie all to the beans"
+    </button>
+    if not find_jumps(bench.followed.log.fired_at).is_empty() {
+      <button class="sort-steps" on.click={steps.set_recipe(@sorted)}>
+        <Icon name={icons.list_ordered}/>"List the steps as they fire"
+      </button>
+    }
+  </div>
 }
 
 view ChargeRow() {

@@ -91,3 +91,24 @@ test "reordering the list changes which batches are out of order" {
   expect tab.is_visible("Step 4: Air to 60% at 5:30")
   expect [0, 1, 2].map(id => tab.count(css("#findings-{id} .finding-out_of_order"))) == [0, 1, 1]
 }
+
+test "tying all to the clock keeps the followed batch, and spoils the others" {
+  tab = open_tab("/")
+  tab.click("Tie all to the clock")
+  expect tab.texts(times) == ["0:00", "2:00", "4:02", "5:30", "6:14", "7:56", "8:26", "9:36"]
+  expect tab.texts(css("#findings-2 h4"))
+    == ["Never reaches first crack", "Stalls from 8:40 to 9:36"]
+  expect tab.is_disabled("Tie all to the clock")
+
+  tab.click("Tie all to the beans")
+  expect tab.is_visible("Step 7: Drop at first crack + 1:40")
+  expect tab.count(css(".finding-unreached, .finding-out_of_order")) == 0
+}
+
+test "the steps can be listed as they fire in the followed batch" {
+  tab = open_tab("/")
+  expect not tab.is_visible("List the steps as they fire")
+  tab.click("Alto Sol")
+  tab.click("List the steps as they fire")
+  expect tab.texts(times) == ["0:00", "2:00", "3:29", "5:11", "5:30", "6:17", "6:47", "7:57"]
+}

@@ -26,7 +26,7 @@ pub view Results() {
   </section>
 }
 
-view Verdict() {
+pub view Verdict() {
   live spread = color_spread(bench.roasts).with_noun("point", "points")
 
   if bench.roasts.size == 1 {

@@ -1,10 +1,34 @@
 import icons { Icon }
+import uploads
+import widgets/menus
+import ../rules/examples
 import ../state/bench
+import ../state/files
+import ./results { Verdict }
 
 pub view TopBar() {
   <header class="top">
     <h1><Icon name={icons.bean}/>"Coffee Roast Timeline"</h1>
+    <div class="wide-only"><Verdict/></div>
     <div class="tools row end">
+      <menus.Menu class="ghost">
+        view label() { <Icon name={icons.book_open}/>"Recipes" }
+        for recipe in examples.recipes key recipe.name {
+          <menus.MenuItem on.click={files.load_example(recipe)}>{recipe.name}</menus.MenuItem>
+        }
+      </menus.Menu>
+      <uploads.FileButton
+        class="ghost"
+        aria-label="Open"
+        accept=".json"
+        multiple={false}
+        on.files={for file in value { files.open(file) }}
+      >
+        <Icon name={icons.folder_open}/><span class="wide-only">"Open"</span>
+      </uploads.FileButton>
+      <button class="ghost" aria-label="Download" on.click={files.download()}>
+        <Icon name={icons.download}/><span class="wide-only">"Download"</span>
+      </button>
       <button
         class="ghost icon"
         aria-label="Undo"
