@@ -1,6 +1,7 @@
 import widgets/toasts
 import widgets/tooltips
-import ./state/dragging
+import ./state/commands
+import ./views/help { Help }
 import ./views/recipe_panel { RecipePanel }
 import ./views/results { Results }
 import ./views/timeline { Timeline }
@@ -8,7 +9,7 @@ import ./views/top_bar { TopBar }
 import ./views/trays { Trays }
 
 view Page() {
-  <div class="app" on.keydown.escape={if dragging.is_dragging { dragging.cancel() }}>
+  <div class="app" on.keydown={commands.press(event)}>
     <TopBar/>
     <main>
       <Trays/>
@@ -16,6 +17,7 @@ view Page() {
       <RecipePanel/>
       <Results/>
     </main>
+    if commands.is_help_open { <Help on.close={commands.show_help(false)}/> }
     <toasts.ToastList/>
     <tooltips.Tooltips/>
   </div>

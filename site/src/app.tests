@@ -1,5 +1,35 @@
-import test_tabs { open_tab }
+import test_tabs { css, open_tab, role }
 
-test "the page has its name" with test_tabs {
-  expect open_tab("/").is_visible("Coffee Roast Timeline")
+with test_tabs
+
+test "the keys move the playhead, add a keyframe and undo it" {
+  tab = open_tab("/")
+  for key in [".", ".", ","] { tab.press(key) }
+  expect tab.texts(css(".now")) == ["6:30"]
+  tab.press("a")
+  expect tab.count(css(".lane-air .handle")) == 4
+  tab.press("ctrl+z")
+  expect tab.count(css(".lane-air .handle")) == 3
+  tab.press("ctrl+shift+z")
+  tab.press("p")
+  expect tab.count(css(".lane-air .handle")) == 4 and tab.is_visible("Pause")
+}
+
+test "typing a name sets off no shortcut" {
+  tab = open_tab("/")
+  tab.press_in("Recipe name", "h")
+  expect tab.count(css(".lane .handle")) == 6
+}
+
+test "the help opens and closes" {
+  tab = open_tab("/")
+  tab.press("?")
+  expect tab.is_visible(role(:dialog, "How it works"))
+  tab.click("Close")
+  expect not tab.is_visible(role(:dialog, "How it works"))
+}
+
+test "random use never breaks the page" {
+  set_time_limit(120s)
+  open_tab("/").run_random_steps(150)
 }

@@ -47,3 +47,9 @@ body { font-variant-numeric: tabular-nums }
   .app > main > * { grid-column: 1 }
   .app > main > .recipe { position: sticky; top: 0.85rem; grid-area: 1 / 2 / 4; align-self: start; max-height: calc(100vh - 1.7rem); overflow-y: auto }
 }
+
+.help { width: 52rem; max-width: calc(100vw - 2rem) }
+.help h2 { margin: 0 }
+.terms { display: block; margin: 0 }
+.terms dt { color: var(--foreground); font-weight: 600 }
+.terms dd { margin: 0 0 0.6rem }

@@ -3,6 +3,7 @@ import uploads
 import widgets/menus
 import ../rules/examples
 import ../state/bench
+import ../state/commands
 import ../state/files
 import ./results { Verdict }
 
@@ -46,6 +47,14 @@ pub view TopBar() {
         on.click={bench.redo()}
       >
         <Icon name={icons.redo_2}/>
+      </button>
+      <button
+        class="ghost icon"
+        aria-label="Help"
+        data-tip="How it works"
+        on.click={commands.show_help(true)}
+      >
+        <Icon name={icons.circle_question_mark}/>
       </button>
     </div>
   </header>
