@@ -5,7 +5,8 @@ import ./cue { Hundredths }
 const window = 30
 const least_gain: Hundredths = 1_00
 
-// A run of slow half minutes, which overlap or touch. Both ends are seconds of the roast.
+// A run of slow half minutes. It takes more than half a minute's recovery to end one, or beans that
+// hover at the limit would be reported again and again. Both ends are seconds of the roast.
 pub data Stall { start: Size, end: Size }
 
 pub fn Stall.covers(self, second: Int) -> Bool { @start <= second <= @end }
@@ -29,13 +30,13 @@ pub fn find_stalls(temperatures: [Hundredths]) -> List<Stall> {
     is_slow(temperatures, stall.start) and is_slow(temperatures, stall.end - 30)
   }
 
-  claim every i in 1..result.size { result[i - 1].end < result[i].start }
+  claim every i in 1..result.size { result[i - 1].end + 30 < result[i].start }
 
   var stalls = List<Stall>()
   for end in window..temperatures.size {
     start = end - window
     if temperatures[end] - temperatures[start] >= least_gain { continue }
-    if not stalls.is_empty() and stalls[stalls.size - 1].end >= start {
+    if not stalls.is_empty() and stalls[stalls.size - 1].end + window >= start {
       stalls[stalls.size - 1].end = end
     } else {
       stalls.push(Stall { start, end })

@@ -20,16 +20,25 @@ test "a degree in half a minute is just enough" {
   expect find_stalls(curve([(19, 5), (1, 4), (10, 0)])) == [Stall { start: 0, end: 30 }]
 }
 
-test "beans that recover and then cool have stalled twice" {
-  expect find_stalls(curve([(40, 0), (20, 200), (45, -1)]))
-    == [Stall { start: 0, end: 40 }, Stall { start: 60, end: 105 }]
+test "beans that recover for over half a minute and then cool have stalled twice" {
+  expect find_stalls(curve([(40, 0), (31, 200), (45, -1)]))
+    == [Stall { start: 0, end: 40 }, Stall { start: 71, end: 116 }]
+  expect find_stalls(curve([(40, 0), (30, 200), (45, -1)])) == [Stall { start: 0, end: 115 }]
 }
 
-test "the stalls cover the slow half minutes, and nothing else" (stretches: List<(u8, u8)>) {
+test "the stalls cover the slow half minutes and the short gaps between them" (
+  stretches: List<(u8, u8)>,
+) {
   temperatures = curve(stretches.map(((seconds, gain)) => (Int(seconds % 50), Int(gain % 12) - 2)))
   var is_stalled = List.filled(temperatures.size, false)
   for end in 30..temperatures.size {
     if temperatures[end] - temperatures[end - 30] < 100 { is_stalled[end - 30..end + 1].fill(true) }
+  }
+
+  for start in 0..is_stalled.size {
+    for end in start..min(start + 31, is_stalled.size) {
+      if is_stalled[start] and is_stalled[end] { is_stalled[start..end].fill(true) }
+    }
   }
 
   stalls = find_stalls(temperatures)
