@@ -33,3 +33,13 @@ test "random use never breaks the page" {
   set_time_limit(120s)
   open_tab("/").run_random_steps(150)
 }
+
+test "the page fits a phone, even with the last drop's handle at the edge" {
+  tab = open_tab("/")
+  tab.resize(360, 740)
+  tab.click("Recipes")
+  tab.click("Too gentle")
+  tab.click("Río Claro")
+  tab.click("Step 1: Air to 55% at 120 °C")
+  expect not tab.overflows_horizontally(css("html"))
+}

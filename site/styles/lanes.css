@@ -30,3 +30,7 @@
 .phases .handle { --control: var(--foreground); translate: -0.2rem 50% }
 
 .timeline .hint { margin-top: 0.7rem; padding: 0 }
+
+@media (width < 40rem) {
+  .phases .handle { translate: -50% 50% }
+}

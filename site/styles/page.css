@@ -42,6 +42,11 @@ body { font-variant-numeric: tabular-nums }
 .setting .input input { padding-inline: 0.3rem 0; text-align: end }
 .setting .input span { flex: 0 0 1.5rem; padding: 0; color: var(--muted-foreground); font-size: 0.8rem }
 
+@media (width < 40rem) {
+  .app { padding-inline: 0.6rem }
+  .tools { flex: 1 0 100%; justify-content: space-between }
+}
+
 @media (width >= 70rem) {
   .app > main { grid-template-columns: minmax(0, 1fr) 23rem }
   .app > main > * { grid-column: 1 }

@@ -49,3 +49,9 @@
 .key-stall::before { height: 9px; border-radius: 5px; background: var(--warning-mark); opacity: 0.6 }
 .key-drum::before { border-top: 1px dashed }
 .key-rise::before { border-top: 2px dotted }
+
+@media (width < 40rem) {
+  .tracks { --gutter: 3.5rem; margin-right: 0.4rem }
+  .ruler span:nth-child(even), .scale.right { display: none }
+  .legend { margin-inline: 0 }
+}

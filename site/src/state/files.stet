@@ -12,6 +12,7 @@ const largest_file = 100_000
 
 // The batches stay, since they're the roaster's own.
 pub fn load_example(recipe: Recipe) {
+  if recipe == bench.plan.recipe { return }
   steps.choose(none)
   steps.set_recipe(recipe)
   toasts.show("Loaded “{recipe.name}”. Undo brings the last recipe back.")

@@ -1,4 +1,5 @@
 import icons { Icon }
+import widgets/floating
 import widgets/menus
 import ../rules/batch { Batch, BatchId }
 import ../state/bench
@@ -21,6 +22,7 @@ pub view BatchEditor(batch: Batch) {
     aria-label="Edit {batch.name}"
     popup_label="Edit {batch.name}"
     popup_class="batch-editor"
+    placement={floating.Placement { align: :end }}
   >
     view label() { <Icon name={icons.pencil}/> }
     <div class="settings">

@@ -51,7 +51,7 @@ pub view RecipePanel() {
     <div class="add-steps" role="group" aria-label="Add a keyframe at the playhead">
       for control in Control.all {
         <button
-          data-tip="At the playhead, {clock(playback.now)}"
+          data-tip="At {clock(min(playback.now, bench.followed.duration()))}"
           on.click={steps.add_at_playhead(control)}
         >
           <ControlIcon control={control}/>"Add {control.name}"

@@ -32,9 +32,9 @@ pub view Verdict() {
   if bench.roasts.size == 1 {
     <p class="verdict muted">"Add a batch to compare this one with."</p>
   } else if are_alike(bench.roasts) {
-    <p class="verdict status success">"The colors match: they're {@spread} apart."</p>
+    <p class="verdict status success">"The batches match, with final colors {@spread} apart."</p>
   } else {
-    <p class="verdict status warning">"The colors don't match: they're {@spread} apart."</p>
+    <p class="verdict status warning">"The batches differ, with final colors {@spread} apart."</p>
   }
 }
 

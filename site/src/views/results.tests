@@ -9,7 +9,8 @@ test "the table gives each batch's phases, time, temperature and color" {
     "La Loma 4:02 42% 3:54 41% 1:40 17% 9:36 203.8 °C Light 72",
     "Río Claro 4:56 39% 6:08 48% 1:40 13% 12:44 201.5 °C Light 73",
   ]
-  expect tab.texts(css(".results .verdict")) == ["The colors match: they're 1 point apart."]
+  expect tab.texts(css(".results .verdict"))
+    == ["The batches match, with final colors 1 point apart."]
 }
 
 test "each batch has its own findings" {

@@ -20,14 +20,15 @@ test "a recipe that follows the beans gives matching batches, and one by the clo
   expect tab.count(css(".finding.clear")) == 3
   load(tab, "By the clock")
   expect tab.texts(css(".results td:last-child")) == ["Dark 91", "Light 73", "Cinnamon 55"]
-  expect tab.texts(css(".results .verdict")) == ["The colors don't match: they're 36 points apart."]
+  expect tab.texts(css(".results .verdict"))
+    == ["The batches differ, with final colors 36 points apart."]
 }
 
 test "a roast that never cracks is cut off, and its waiting steps are named" {
   tab = open_tab("/")
   load(tab, "Too gentle")
   tab.type("Playhead", "1200")
-  expect tab.texts(css(".batch-2 .stage")) == ["Cut off at 20:00"]
+  expect tab.texts(css(".batch-2 .stage")) == ["Cut off · 20:00"]
   expect tab.texts(css("#findings-2 li"))
     == ["Step 4: Air to 80% at first crack", "Step 5: Drop at first crack + 1:30"]
   expect tab.texts(css(".results tbody tr"))[2]

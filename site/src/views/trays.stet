@@ -30,41 +30,68 @@ pub view Trays() {
 view Tray(roast: Roast) {
   live batch = roast.batch
   live is_followed = @batch.id == bench.followed.batch.id
-  live phases = Phases(roast)
-  live problems = findings(roast).size
-  live reading = roast.at(playback.now)
 
   <article class="tray panel batch-{@batch.id}" class.followed={@is_followed}>
-    <Beans roast={roast} now={playback.now}/>
-    <div class="about">
+    <div class="face">
+      <Beans roast={roast} now={playback.now}/>
       <h2>
         <button class="plain follow" aria-pressed={@is_followed} on.click={bench.follow(@batch.id)}>
           {@batch.name}
         </button>
       </h2>
-      <p class="sample muted">"{@batch.grams} g · {tenths(@batch.moisture)}% water"</p>
-      <p class="temperature">{degrees(@reading.beans)}</p>
-      if @phases.at(playback.now) is some(phase) {
-        <p class="stage">
-          "{phase.label} · {tenths(roast.rise(playback.now).floor_div(10))} °C/min"
-        </p>
-        <p class="dials muted">"Heat {@reading.heat}% · Air {@reading.air}%"</p>
-      } else {
-        <p class="stage">
-          "{if roast.is_cut_off() { "Cut off" } else { "Dropped" }} at {clock(roast.duration())}"
-        </p>
-        <p class="dials muted">"{shade_name(@reading.darkness)}, color {@reading.darkness}"</p>
-      }
+      <Facts
+        class="sample muted"
+        first="{@batch.grams} g"
+        second="{tenths(@batch.moisture)}% water"
+      />
+      <Progress roast={roast}/>
     </div>
     <BatchEditor batch={@batch}/>
-    if @problems > 0 {
-      <a
-        class="problems badge warning"
-        href="#findings-{@batch.id}"
-        aria-label="{@problems.with_noun("finding", "findings")} for {@batch.name}"
-      >
-        <Icon name={icons.triangle_alert}/>"{@problems}"
-      </a>
-    }
+    <FindingsLink roast={roast}/>
   </article>
+}
+
+view Progress(roast: Roast) {
+  live phases = Phases(roast)
+  live reading = roast.at(playback.now)
+
+  <p class="temperature">{degrees(@reading.beans)}</p>
+  if @phases.at(playback.now) is some(phase) {
+    <Facts
+      class="stage"
+      first={phase.label}
+      second="{tenths(roast.rise(playback.now).floor_div(10))} °C/min"
+    />
+    <Facts class="dials muted" first="Heat {@reading.heat}%" second="Air {@reading.air}%"/>
+  } else {
+    <Facts
+      class="stage"
+      first={if roast.is_cut_off() { "Cut off" } else { "Dropped" }}
+      second={clock(roast.duration())}
+    />
+    <Facts
+      class="dials muted"
+      first={shade_name(@reading.darkness)}
+      second="Color {@reading.darkness}"
+    />
+  }
+}
+
+// These share a line, unless the card is narrow.
+view Facts(first: Str, second: Str, ...p) {
+  <p ...>{first}<span class="between">" · "</span>{second}</p>
+}
+
+view FindingsLink(roast: Roast) {
+  live count = findings(roast).size
+
+  if @count > 0 {
+    <a
+      class="problems badge warning"
+      href="#findings-{roast.batch.id}"
+      aria-label="{@count.with_noun("finding", "findings")} for {roast.batch.name}"
+    >
+      <Icon name={icons.triangle_alert}/>"{@count}"
+    </a>
+  }
 }

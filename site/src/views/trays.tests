@@ -18,7 +18,7 @@ test "a batch stays as it was dropped while the others go on" {
   tab = open_tab("/")
   tab.type("Playhead", "480")
   expect tab.texts(css(".tray.batch-0 :is(.temperature, .stage, .dials)"))
-    == ["208.0 °C", "Dropped at 7:57", "Light, color 72"]
+    == ["208.0 °C", "Dropped · 7:57", "Light · Color 72"]
 }
 
 test "the beans change color, and begin to pop at first crack" {
