@@ -12,7 +12,7 @@
 
 .finding { --tone: var(--warning); display: flex; gap: 0.6rem; padding: 0.65rem 0.75rem; border-radius: 8px; background: var(--warning-soft); font-size: 0.9rem }
 .finding.clear { --tone: var(--success); background: var(--success-soft) }
-.finding-unreached { --tone: var(--destructive); background: var(--destructive-soft) }
+.finding-unreached, .finding-burnt { --tone: var(--destructive); background: var(--destructive-soft) }
 .finding > svg { flex: none; width: 1.1rem; height: 1.1rem; margin-top: 0.1rem; color: var(--tone) }
 .finding h4 { margin: 0; color: var(--tone); font: inherit; font-weight: 600 }
 .finding :is(p, ul, li) { margin-block: 0 }

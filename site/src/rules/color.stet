@@ -26,6 +26,8 @@ pub fn color_of(darkness: Darkness) -> Color {
   }
 }
 
+pub const darkest_drinkable = 95
+
 pub table shade_name(darkness: Darkness) -> Str {
   0..=17  => "Green"
   18..=35 => "Yellow"
@@ -39,3 +41,4 @@ pub table shade_name(darkness: Darkness) -> Str {
 
 expect color_of(0) == stops[0].1 and color_of(100) == stops[7].1
 expect color_of(6) == Color { red: 170, green: 178, blue: 123 }
+expect shade_name(darkest_drinkable) == "Dark" and shade_name(darkest_drinkable + 1) == "Burnt"

@@ -1,4 +1,6 @@
-// Puts a roast's stalls, unreached milestones and out-of-order steps into words.
+// Puts a roast's unreached milestones, out-of-order steps and stalls into words, and says if it
+// burns.
+import ./color { darkest_drinkable }
 import ./cue { Second }
 import ./order { Jump, find_jumps }
 import ./roast { Roast }
@@ -6,7 +8,7 @@ import ./stalls { Stall, find_stalls }
 import ./unreached { Unreached, find_unreached }
 import ./wording { clock, degrees }
 
-pub type Kind = unreached | out_of_order | stall
+pub type Kind = unreached | out_of_order | stall | burnt
 
 // `steps` are those that `detail` leads up to, and `second` is where to look on the timeline.
 pub data Finding { kind: Kind, title: Text, detail: Text, steps: List<Text>, second: Second }
@@ -15,6 +17,7 @@ pub fn findings(roast: Roast) -> List<Finding> {
   find_unreached(roast.log).map(entry => describe_unreached(roast, entry))
     + find_jumps(roast.log.fired_at).map(jump => describe_jump(roast, jump))
     + find_stalls(roast.log.temperatures).map(stall => describe_stall(roast, stall))
+    + describe_burning(roast)
 }
 
 fn describe_unreached(roast: Roast, entry: Unreached) -> Finding {
@@ -53,6 +56,12 @@ fn describe_stall(roast: Roast, stall: Stall) -> Finding {
     steps: [],
     second: stall.start,
   }
+}
+
+fn describe_burning(roast: Roast) -> List<Finding> {
+  second = roast.readings.find_where(reading => reading.darkness > darkest_drinkable) else return []
+  detail = "The beans are black, at {degrees(roast.at(second).beans)}. Drop them sooner."
+  [Finding { kind: :burnt, title: "Burns at {clock(second)}", detail, steps: [], second }]
 }
 
 fn numbered(roast: Roast, step: Size) -> Text {

@@ -18,3 +18,10 @@ test "a step that's passed says when it does come" {
   expect found.map(finding => finding.title) == ["Step 2 fires out of order"]
   expect found[0].steps == ["Step 1: Heat to 70% at 30 °C, which comes at 0:12"]
 }
+
+test "a roast that's left too long is reported from the second that it burns" {
+  roast = Roast(recipe_of([], :time(900)), light)
+  [finding] = findings(roast) else panic("there's one finding")
+  expect finding.kind == :burnt
+  expect roast.at(finding.second - 1).darkness == 95 and roast.at(finding.second).darkness == 96
+}
