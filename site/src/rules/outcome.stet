@@ -51,4 +51,6 @@ pub fn color_spread(roasts: [Roast]) -> Int {
   (colors.max() else 0) - (colors.min() else 0)
 }
 
-pub fn are_alike(roasts: [Roast]) -> Bool { color_spread(roasts) <= close_enough }
+pub fn are_alike(spread: Int) -> Bool { spread <= close_enough }
+
+expect are_alike(3) and not are_alike(4)

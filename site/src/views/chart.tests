@@ -1,5 +1,5 @@
 // The figures in the page's tests were worked out by a separate program with the same heat model.
-import test_tabs { css, open_tab }
+import test_tabs { BrowserTab, css, open_tab }
 
 with test_tabs
 
@@ -28,4 +28,21 @@ test "first cracks and stalls are marked where they happen" {
   expect (tab.attribute(css(".crack.batch-1"), "style") else "").contains("left: 56.667%")
   stall = tab.attribute(css(".stall"), "points") else ""
   expect stall.starts_with("712,") and stall.ends_with("764,201.52")
+}
+
+fn has_style(tab: BrowserTab, target: Str, style: Str) -> Bool {
+  (tab.attribute(target, "style") else "").contains(style)
+}
+
+test "the playhead, the guides and the marks agree with the axes" {
+  // The chart is 840 seconds wide and 280 °C high.
+  tab = open_tab("/")
+  tab.type("Playhead", "420")
+  expect has_style(tab, css(".playhead"), "left: 50%")
+  expect has_style(tab, css(".rider.batch-2"), "bottom: 61.25%")  // That's 171.5 °C.
+  expect has_style(tab, css(".guide", text: "First crack"), "bottom: 70%")
+  expect has_style(tab, css(".guide", text: "Yellow"), "bottom: 53.571%")
+
+  tab.click("Move step 4")
+  expect has_style(tab, css(".firing.batch-2"), "left: 57.738%")  // That's 8:05.
 }

@@ -38,6 +38,7 @@ test "a step that waits too long is reported in each batch that leaves it waitin
   tab.click("Step 3: Air to 60% at 5:30")
   enter(tab, "Time", "11:00")
   expect tab.texts(css(".firing-times b")) == ["never", "never", "11:00"]
+  expect tab.texts(css(".step.open .badge")) == ["Left waiting"]
   expect tab.texts(css(".finding-unreached h4")) == ["Never reaches 11:00", "Never reaches 11:00"]
   expect tab.texts(css("#findings-0 li")) == ["Step 3: Air to 60% at 11:00"]
 }

@@ -27,14 +27,15 @@ pub view Results() {
 }
 
 pub view Verdict() {
-  live spread = color_spread(bench.roasts).with_noun("point", "points")
+  live spread = color_spread(bench.roasts)
+  live points = @spread.with_noun("point", "points")
 
   if bench.roasts.size == 1 {
     <p class="verdict muted">"Add a batch to compare this one with."</p>
-  } else if are_alike(bench.roasts) {
-    <p class="verdict status success">"The batches match, with final colors {@spread} apart."</p>
+  } else if are_alike(@spread) {
+    <p class="verdict status success">"The batches match, with final colors {@points} apart."</p>
   } else {
-    <p class="verdict status warning">"The batches differ, with final colors {@spread} apart."</p>
+    <p class="verdict status warning">"The batches differ, with final colors {@points} apart."</p>
   }
 }
 

@@ -31,3 +31,9 @@ test "a finding takes the playhead to its moment, in its batch" {
   expect tab.texts(css(".now")) == ["11:52"]
   expect tab.texts(css(".follow[aria-pressed=true]")) == ["Río Claro"]
 }
+
+test "a swatch has the batch's final color" {
+  // A color of 72 is six sevenths of the way from the stop at 60 to the one at 74.
+  swatch = open_tab("/").attribute(css(".results tr:has(.batch-0) .swatch"), "style") else ""
+  expect swatch.contains("rgb(121, 71, 38)")
+}

@@ -35,7 +35,8 @@ test "the beans change color, and begin to pop at first crack" {
 
   // La Loma's color is 54 at 7:00, which is two thirds of the way from tan to cinnamon.
   tab.type("Playhead", "420")
-  expect (tab.attribute(css(".rider.batch-1"), "style") else "").contains("175")
+  expect (tab.attribute(css(".rider.batch-1"), "style") else "").contains("rgb(175, 115, 60)")
+  expect tab.count(css(`.batch-1 ellipse[fill="rgb(175 115 60)"]`)) > 0
 }
 
 test "choosing a tray follows that batch on the timeline" {
