@@ -1,5 +1,7 @@
 /* The tracks, which share one time axis. Their labels hang in the margin on the left. */
 
+/* A roast can outgrow the axis while a drag holds that still. */
+.timeline { overflow: clip }
 .tracks { --gutter: 4.75rem; position: relative; margin-left: var(--gutter); font-size: 0.75rem; user-select: none }
 .track { position: relative }
 .plot { position: absolute; inset: 0; width: 100%; height: 100%; pointer-events: none }
