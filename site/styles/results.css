@@ -4,7 +4,7 @@
 .results tr, .results thead th { --row-background: var(--panel); background: var(--panel) }
 .verdict { margin: 0 }
 .batch-name { color: var(--batch) }
-.swatch { display: inline-block; width: 1.6rem; height: 1rem; margin-left: 0.5rem; border-radius: 0.5rem; box-shadow: 0 0 0 1px var(--input); vertical-align: -0.15rem }
+.swatch { display: inline-block; width: 1.6rem; height: 1rem; margin-inline: 0.5rem 2px; border-radius: 0.5rem; box-shadow: 0 0 0 1px var(--input); vertical-align: -0.15rem }
 
 .findings { display: grid; grid-template-columns: repeat(auto-fit, minmax(16rem, 1fr)); gap: 1rem }
 .findings section { display: grid; align-content: start; gap: 0.5rem }
