@@ -1,7 +1,7 @@
 // How each batch turned out, and whether they can be compared.
 import fields
 import ./batch { BatchId }
-import ./cue { Hundredths, Second }
+import ./cue { Hundredths, Second, first_at }
 import ./drum { Darkness }
 import ./phases { Phase, Phases }
 import ./roast { Roast }
@@ -11,6 +11,7 @@ const close_enough = 3
 
 pub data Span { seconds: Second, percent: Int }
 
+// A row of the results table.
 pub data Outcome {
   id: BatchId,
   name: Text,
@@ -24,9 +25,25 @@ pub data Outcome {
 
 pub Outcome is fields.Fields
 
+// A percentage is less than a point from the true share, and a phase that never began has none.
+spec fn is_fair(span: Span, total: Int) -> Bool {
+  if span.seconds == 0 { return span.percent == 0 }
+  (span.percent * total - 100 * span.seconds).abs() < total
+}
+
 pub fn outcome(roast: Roast) -> Outcome {
-  claim result.total == roast.duration()
-  claim result.drying.seconds + result.browning.seconds + result.development.seconds == result.total
+  spec end = roast.readings.size - 1
+  claim result.id == roast.batch.id and result.name == roast.batch.name and result.total == end
+  claim result.drying.seconds == (first_at(roast.log.temperatures, 150_00) else end)
+  claim result.development.seconds == end - (roast.log.first_crack else end)
+  claim result.temperature == roast.readings[end].beans
+  claim result.darkness == roast.readings[end].darkness
+
+  // The row adds up, both in seconds and in percentages.
+  spec spans = [result.drying, result.browning, result.development]
+  claim spans.sum(span => span.seconds) == end
+  claim if end > 0 { spans.sum(span => span.percent) == 100 }
+  claim every span in spans { is_fair(span, end) }
 
   phases = Phases(roast)
   Outcome {
@@ -45,8 +62,18 @@ fn span(phases: Phases, phase: Phase) -> Span {
   Span { seconds: phases.length(phase), percent: phases.percent(phase) }
 }
 
+spec fn final_color(roast: Roast) -> Int { roast.readings[roast.readings.size - 1].darkness }
+
 // The points of color between the lightest batch and the darkest.
 pub fn color_spread(roasts: [Roast]) -> Int {
+  claim every a in roasts {
+    every b in roasts { final_color(a) - final_color(b) <= result }
+  }
+
+  claim roasts.is_empty() or any a in roasts {
+    any b in roasts { final_color(a) - final_color(b) == result }
+  }
+
   colors = roasts.map(roast => roast.at_drop().darkness)
   (colors.max() else 0) - (colors.min() else 0)
 }

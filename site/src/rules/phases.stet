@@ -21,9 +21,9 @@ pub type Phases {
   claim @drying + @browning + @development == @total
 
 pub fn Phases.new(roast: Roast) -> Phases {
-  claim result.total == roast.duration()
-  claim result.drying == (first_at(roast.log.temperatures, yellow_point) else roast.duration())
-  claim result.drying + result.browning == (roast.log.first_crack else roast.duration())
+  claim result.total == roast.readings.size - 1
+  claim result.drying == (first_at(roast.log.temperatures, 150_00) else result.total)
+  claim result.drying + result.browning == (roast.log.first_crack else result.total)
 
   total = roast.duration()
   yellow = yellow_at(roast) else total
@@ -53,6 +53,9 @@ pub fn Phases.start(self, phase: Phase) -> Second {
 
 // Returns the phase that's under way, or none from the drop on.
 pub fn Phases.at(self, second: Second) -> Phase? {
+  claim (result is none) == (second >= @total)
+  claim if result is some(phase) { @start(phase) <= second < @start(phase) + @length(phase) }
+
   Phase.all.first_where(phase => second < @start(phase) + @length(phase))
 }
 
@@ -66,6 +69,14 @@ pub fn Phases.percent(self, phase: Phase) -> Int {
 
 fn Phases.percent_at(self, second: Int) -> Int {
   if @total == 0 { 0 } else { (200 * second + @total) / (2 * @total) }
+}
+
+// The bars on the timeline run from the charge to the drop, with no gap and no overlap.
+pub proof fn lie_end_to_end(phases: Phases) {
+  claim phases.start(:drying) == 0 and phases.length(:drying) == phases.drying
+  claim phases.start(:browning) == phases.drying and phases.length(:browning) == phases.browning
+  claim phases.start(:development) == phases.start(:browning) + phases.length(:browning)
+  claim phases.start(:development) + phases.length(:development) == phases.total
 }
 
 pub proof fn shares_add_up(phases: Phases) {
