@@ -5,7 +5,7 @@ pub data Jump { step: Size, passed: List<Size> }
 
 // Steps that fire in the same second do so in the recipe's order, so a tie is in order. A step that
 // never fires isn't passed, since it's reported as waiting.
-spec fn has_passed(fired_at: [Int?], step: Int, other: Int) -> Bool {
+pub spec fn has_passed(fired_at: [Int?], step: Int, other: Int) -> Bool {
   0 <= other < step < fired_at.size
     and fired_at[step] is some(sooner)
     and fired_at[other] is some(later)
@@ -24,6 +24,12 @@ pub fn find_jumps(fired_at: [Int?]) -> List<Jump> {
         any jump in result { jump.step == step and jump.passed.has(other) }
       }
     }
+  }
+
+  // Nothing is listed twice, and the steps are in the recipe's order.
+  claim every i in 1..result.size { result[i - 1].step < result[i].step }
+  claim every jump in result {
+    every i in 1..jump.passed.size { jump.passed[i - 1] < jump.passed[i] }
   }
 
   var jumps = List<Jump>()

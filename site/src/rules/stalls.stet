@@ -11,7 +11,7 @@ pub data Stall { start: Size, end: Size }
 
 pub fn Stall.covers(self, second: Int) -> Bool { @start <= second <= @end }
 
-spec fn is_slow(temperatures: [Hundredths], start: Int) -> Bool {
+pub spec fn is_slow(temperatures: [Hundredths], start: Int) -> Bool {
   0 <= start
     and start + 30 < temperatures.size
     and temperatures[start + 30] - temperatures[start] < 1_00
@@ -31,6 +31,16 @@ pub fn find_stalls(temperatures: [Hundredths]) -> List<Stall> {
   }
 
   claim every i in 1..result.size { result[i - 1].end + 30 < result[i].start }
+
+  // No stall has a recovery of over half a minute inside it. That is, each of its slow half minutes
+  // but the last is followed by another that begins at most a minute after it did.
+  claim every stall in result {
+    every second in stall.start..stall.end - 30 {
+      any start in second + 1..=second + 60 {
+        is_slow(temperatures, start) and start + 30 <= stall.end
+      }
+    }
+  }
 
   var stalls = List<Stall>()
   for end in window..temperatures.size {

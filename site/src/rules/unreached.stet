@@ -13,8 +13,16 @@ fn awaited(cue: Cue, has_cracked: Bool) -> Cue {
   if cue is :crack(_) and not has_cracked { first_crack } else { cue }
 }
 
-spec fn never_comes(milestone: Cue, log: Sequencer) -> Bool {
+pub spec fn never_comes(milestone: Cue, log: Sequencer) -> Bool {
   moment(milestone, log.temperatures, log.crack_point) is none
+}
+
+// Whether a step with this cue belongs under this milestone. This says so without `awaited`.
+pub spec fn waits_on(cue: Cue, milestone: Cue, log: Sequencer) -> Bool {
+  match cue {
+    :crack(_) if log.temperatures.all(it => it < log.crack_point) => milestone == :crack(0)
+    else => milestone == cue
+  }
 }
 
 fn is_waiting(log: Sequencer, step: Size, milestone: Cue) -> Bool {
@@ -28,8 +36,14 @@ pub fn find_unreached(log: Sequencer) -> List<Unreached> {
   claim every entry in result { never_comes(entry.milestone, log) }
   claim every entry in result {
     every step in entry.waiting {
-      step < log.cues.size and is_waiting(log, step, entry.milestone)
+      step < log.cues.size and waits_on(log.cues[step], entry.milestone, log)
     }
+  }
+
+  // Nothing is reported twice.
+  claim every i, entry in result { result[..i].all(other => other.milestone != entry.milestone) }
+  claim every entry in result {
+    every i in 1..entry.waiting.size { entry.waiting[i - 1] < entry.waiting[i] }
   }
 
   // No step that failed to fire is left out, and nor is yellowing or first crack.
@@ -37,7 +51,7 @@ pub fn find_unreached(log: Sequencer) -> List<Unreached> {
     (log.fired_at[step] is none) == (any entry in result { entry.waiting.has(step) })
   }
 
-  claim every milestone in [yellowing, first_crack] {
+  claim every milestone in [Cue.temperature(150), Cue.crack(0)] {
     never_comes(milestone, log) == (any entry in result { entry.milestone == milestone })
   }
 
@@ -65,6 +79,7 @@ fn missed_milestones(log: Sequencer) -> List<Cue> {
 }
 
 fn waiting_on(log: Sequencer, milestone: Cue) -> List<Size> {
+  claim every i in 1..result.size { result[i - 1] < result[i] }
   claim every step in result { step < log.cues.size and is_waiting(log, step, milestone) }
   claim every step in 0..log.cues.size { result.has(step) == is_waiting(log, step, milestone) }
 
