@@ -2,10 +2,11 @@
 // burns.
 import ./color { darkest_drinkable }
 import ./cue { Second }
-import ./order { Jump, find_jumps }
+import ./order { Jump, find_jumps, has_passed }
+import ./recipe { Recipe }
 import ./roast { Roast }
-import ./stalls { Stall, find_stalls }
-import ./unreached { Unreached, find_unreached }
+import ./stalls { Stall, find_stalls, is_slow }
+import ./unreached { Unreached, find_unreached, never_comes }
 import ./wording { clock, degrees }
 
 pub type Kind = unreached | out_of_order | stall | burnt
@@ -14,6 +15,26 @@ pub type Kind = unreached | out_of_order | stall | burnt
 pub data Finding { kind: Kind, title: Text, detail: Text, steps: List<Text>, second: Second }
 
 pub fn findings(roast: Roast) -> List<Finding> {
+  // Each thing that was found has a finding that tells all of it, and there are no others.
+  spec missed = find_unreached(roast.log)
+  spec jumps = find_jumps(roast.log.fired_at)
+  spec stalls = find_stalls(roast.log.temperatures)
+  spec burns = roast.readings.any(reading => reading.darkness > 95)
+  claim result.size == missed.size + jumps.size + stalls.size + if burns { 1 } else { 0 }
+  claim every i, entry in missed { tells_unreached(result[i], roast, entry) }
+  claim every i, jump in jumps { tells_jump(result[missed.size + i], roast, jump) }
+  claim every i, stall in stalls { tells_stall(result[missed.size + jumps.size + i], stall) }
+  claim if burns { tells_burning(result[result.size - 1], roast) }
+
+  // The harms to rule out are a change that silently never happens, and a false all-clear.
+  claim every step, fired in roast.log.fired_at {
+    if fired is none {
+      any finding in result { finding.kind == :unreached and names(finding, step) }
+    }
+  }
+
+  claim if result.is_empty() { is_faultless(roast) }
+
   find_unreached(roast.log).map(entry => describe_unreached(roast, entry))
     + find_jumps(roast.log.fired_at).map(jump => describe_jump(roast, jump))
     + find_stalls(roast.log.temperatures).map(stall => describe_stall(roast, stall))
@@ -21,6 +42,9 @@ pub fn findings(roast: Roast) -> List<Finding> {
 }
 
 fn describe_unreached(roast: Roast, entry: Unreached) -> Finding {
+  claim tells_unreached(result, roast, entry)
+  claim every step in entry.waiting { names(result, step) }
+
   peak = roast.log.temperatures.max() else panic("a roast has a reading")
   ending = if roast.is_cut_off() { "cut off" } else { "dropped" }
   waiting = if entry.waiting.is_empty() { "No step waits on it." } else { "Left waiting:" }
@@ -34,6 +58,8 @@ fn describe_unreached(roast: Roast, entry: Unreached) -> Finding {
 }
 
 fn describe_jump(roast: Roast, jump: Jump) -> Finding {
+  claim tells_jump(result, roast, jump)
+
   second = firing_time(roast, jump.step)
   Finding {
     kind: :out_of_order,
@@ -70,4 +96,58 @@ fn numbered(roast: Roast, step: Size) -> Text {
 
 fn firing_time(roast: Roast, step: Size) -> Second {
   roast.fired_at(step) else panic("a step that's out of order has fired")
+}
+
+// The rest of this file says what a finding has to tell, for the claims of `findings`.
+
+spec fn names(finding: Finding, step: Int) -> Bool {
+  any line in finding.steps { line.starts_with("Step {step + 1}: ") }
+}
+
+// Whether a finding has a line for each of these steps, in order, and no other.
+spec fn lists(finding: Finding, recipe: Recipe, steps: [Size]) -> Bool {
+  finding.steps.size == steps.size and every i, step in steps {
+    finding.steps[i].starts_with("Step {step + 1}: {wording.step(recipe, step)}")
+  }
+}
+
+spec fn tells_unreached(finding: Finding, roast: Roast, entry: Unreached) -> Bool {
+  end = roast.readings.size - 1
+  ending = if never_comes(roast.recipe.drop, roast.log) { "cut off" } else { "dropped" }
+  finding.kind == :unreached
+    and finding.second == end
+    and finding.title == "Never reaches {wording.milestone(entry.milestone)}"
+    and finding.detail.contains("is {ending} at {clock(end)}")
+    and lists(finding, roast.recipe, entry.waiting)
+}
+
+spec fn tells_jump(finding: Finding, roast: Roast, jump: Jump) -> Bool {
+  finding.kind == :out_of_order
+    and roast.log.fired_at[jump.step] == finding.second
+    and finding.title == "Step {jump.step + 1} fires out of order"
+    and lists(finding, roast.recipe, jump.passed)
+}
+
+spec fn tells_stall(finding: Finding, stall: Stall) -> Bool {
+  finding.kind == :stall
+    and finding.second == stall.start
+    and finding.title == "Stalls from {clock(stall.start)} to {clock(stall.end)}"
+}
+
+spec fn tells_burning(finding: Finding, roast: Roast) -> Bool {
+  finding.kind == :burnt
+    and roast.readings.find_where(reading => reading.darkness > 95) == finding.second
+    and finding.title == "Burns at {clock(finding.second)}"
+}
+
+// The beans crack, every step fires, in order, and the beans never stall or burn.
+spec fn is_faultless(roast: Roast) -> Bool {
+  log = roast.log
+  log.first_crack is not none
+    and log.fired_at.all(fired => fired is not none)
+    and (every step in 0..log.cues.size {
+      every other in 0..step { not has_passed(log.fired_at, step, other) }
+    })
+    and (every start in 0..log.temperatures.size { not is_slow(log.temperatures, start) })
+    and roast.readings.all(reading => reading.darkness <= 95)
 }

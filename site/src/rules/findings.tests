@@ -25,3 +25,61 @@ test "a roast that's left too long is reported from the second that it burns" {
   expect finding.kind == :burnt
   expect roast.at(finding.second - 1).darkness == 95 and roast.at(finding.second).darkness == 96
 }
+
+fn lines(finding: Finding) -> List<Text> { [finding.title, finding.detail] + finding.steps }
+
+test "an early drop names every step that it leaves waiting, and isn't called cut off" {
+  recipe = recipe_of(
+    [(:crack(0), :heat, 50), (:time(60), :air, 40), (:crack(30), :air, 90), (:crack(9), :heat, 30)],
+    :time(300),
+  )
+  expect findings(Roast(recipe, heavy)).flat_map(lines) == [
+    "Never reaches 150 °C",
+    "It peaks at 139.0 °C, and is dropped at 5:00. No step waits on it.",
+    "Never reaches first crack",
+    "It peaks at 139.0 °C, and is dropped at 5:00. Left waiting:",
+    "Step 1: Heat to 50% at first crack",
+    "Step 3: Air to 90% at first crack + 0:30",
+    "Step 4: Heat to 30% at first crack + 0:09",
+  ]
+}
+
+test "a drop at 20:00 isn't a cutoff, and beans that have cooled peaked before it" {
+  roast = Roast(recipe_of([(:time(200), :heat, 0)], :time(1200)), heavy)
+  peak = roast.readings.max_by(reading => reading.beans) else panic("there's a reading")
+  expect peak.beans > roast.at_drop().beans + 10_00
+  expect findings(roast)[0].detail
+    == "It peaks at {degrees(peak.beans)}, and is dropped at 20:00. No step waits on it."
+}
+
+test "a step that passes several names them all" {
+  recipe = recipe_of(
+    [
+      (:time(100), :heat, 70),
+      (:temperature(100), :air, 40),
+      (:crack(0), :air, 90),
+      (:time(30), :heat, 90),
+    ],
+    :crack(30),
+  )
+  expect findings(Roast(recipe, light)).flat_map(lines) == [
+    "Step 4 fires out of order",
+    "Heat to 90% at 0:30 fires at 0:30, ahead of:",
+    "Step 1: Heat to 70% at 1:40",
+    "Step 2: Air to 40% at 100 °C, which comes at 1:47",
+    "Step 3: Air to 90% at first crack, which comes at 7:23",
+  ]
+}
+
+test "beans that stall twice have a finding for each time" {
+  recipe = recipe_of(
+    [(100, 0), (300, 100), (450, 0), (650, 100)].map(((at, level)) => (:time(at), :heat, level)),
+    :crack(30),
+  )
+  expect findings(Roast(recipe, light)).flat_map(lines) == [
+    "Stalls from 4:09 to 5:29",
+    "The beans only go from 132.4 °C to 134.4 °C, and may taste baked.",
+    "Stalls from 8:45 to 11:35",
+    "The beans only go from 165.7 °C to 163.6 °C, and may taste baked.",
+  ]
+}

@@ -18,7 +18,7 @@ pub spec fn never_comes(milestone: Cue, log: Sequencer) -> Bool {
 }
 
 // Whether a step with this cue belongs under this milestone. This says so without `awaited`.
-pub spec fn waits_on(cue: Cue, milestone: Cue, log: Sequencer) -> Bool {
+spec fn waits_on(cue: Cue, milestone: Cue, log: Sequencer) -> Bool {
   match cue {
     :crack(_) if log.temperatures.all(it => it < log.crack_point) => milestone == :crack(0)
     else => milestone == cue
