@@ -1,7 +1,7 @@
 // Changes to a recipe's list of keyframes.
 import ./batch { Batch }
 import ./cue { Second }
-import ./order { find_jumps }
+import ./order { find_jumps, is_in_a_jump }
 import ./recipe { Control, Keyframe, Percent, Recipe }
 import ./retime { natural_cue }
 import ./roast { Roast }
@@ -34,6 +34,8 @@ pub fn with_keyframe(
 }
 
 pub fn is_out_of_order(roast: Roast, step: Size) -> Bool {
+  claim result == is_in_a_jump(roast.log.fired_at, step)
+
   find_jumps(roast.log.fired_at).any(jump => jump.step == step or jump.passed.has(step))
 }
 

@@ -12,6 +12,13 @@ pub spec fn has_passed(fired_at: [Int?], step: Int, other: Int) -> Bool {
     and sooner < later
 }
 
+// Whether a step passes another, or is passed by one.
+pub spec fn is_in_a_jump(fired_at: [Int?], step: Int) -> Bool {
+  any other in 0..fired_at.size {
+    has_passed(fired_at, step, other) or has_passed(fired_at, other, step)
+  }
+}
+
 pub fn find_jumps(fired_at: [Int?]) -> List<Jump> {
   claim every jump in result {
     not jump.passed.is_empty()

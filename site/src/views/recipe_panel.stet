@@ -1,10 +1,11 @@
 // The recipe as a list, in the order in which its steps are meant to fire.
 import icons { Icon }
 import extra/sortable { Sortable }
-import ../rules/editing { StepId, in_firing_order, is_out_of_order, step_of }
+import ../rules/editing { StepId, in_firing_order, step_of }
 import ../rules/order { find_jumps }
 import ../rules/recipe { Control, Keyframe }
 import ../rules/retime { anchor_of, tied_to_beans, tied_to_clock }
+import ../rules/warnings { warning_for }
 import ../rules/wording { clock }
 import ../state/bench
 import ../state/playback
@@ -149,11 +150,11 @@ view StepRow(id: StepId, step: Size, title: Str, children: view(), ...div) {
   </div>
 }
 
-// Flags a step that goes wrong in any batch, and not just in the followed one.
 view Warning(step: Size) {
-  if bench.roasts.any(roast => roast.fired_at(step) is none) {
-    <span class="badge danger">"Left waiting"</span>
-  } else if bench.roasts.any(roast => is_out_of_order(roast, step)) {
-    <span class="badge warning">"Out of order"</span>
+  warning = warning_for(bench.roasts, step) else return
+
+  match warning {
+    :left_waiting => <span class="badge danger">"Left waiting"</span>
+    :out_of_order => <span class="badge warning">"Out of order"</span>
   }
 }

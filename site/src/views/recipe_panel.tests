@@ -43,6 +43,19 @@ test "a step that waits too long is reported in each batch that leaves it waitin
   expect tab.texts(css("#findings-0 li")) == ["Step 3: Air to 60% at 11:00"]
 }
 
+test "a step is flagged whichever batch is followed, even one in which it fires" {
+  // Only Alto Sol is dropped before 9:00. In the others, step 3 is passed by those below it.
+  tab = open_tab("/")
+  tab.click("Step 3: Air to 60% at 5:30")
+  enter(tab, "Time", "9:00")
+  for (name, time) in [("Alto Sol", "never"), ("La Loma", "9:00"), ("Río Claro", "9:00")] {
+    tab.click(name)
+    expect tab.texts(css(".step.open .when")) == [time]
+    expect tab.texts(css(".step .badge"))
+      == ["Left waiting", "Out of order", "Out of order", "Out of order"]
+  }
+}
+
 test "an early drop shortens every roast" {
   tab = open_tab("/")
   tab.click("Step 7: Drop at first crack + 1:40")
