@@ -2,7 +2,12 @@ import ./cue { Second }
 import ./recipe { Percent }
 
 // A control that's gliding from one level to another, or has finished doing so.
-pub type Dial { from: Percent, to: Percent, since: Second, glide: Second }
+pub type Dial {
+  pub readonly from: Percent,
+  pub readonly to: Percent,
+  pub readonly since: Second,
+  pub readonly glide: Second,
+}
 
 pub fn Dial.new(level: Percent) -> Dial { Dial { from: level, to: level, since: 0, glide: 0 } }
 

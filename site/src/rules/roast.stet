@@ -1,9 +1,10 @@
 // Runs a recipe on a batch, a second at a time.
 import ./batch { Batch }
+import ./controls { is_turned, keeps_following, track }
 import ./cue { Hundredths, Second, moment, time_limit }
 import ./dial { Dial }
 import ./drum { Darkness, Drum, crack_point }
-import ./recipe { Control, Percent, Recipe }
+import ./recipe { Control, Keyframe, Percent, Recipe }
 import ./sequencer { Sequencer }
 
 // How things stand in one second, once its keyframes have fired.
@@ -35,6 +36,9 @@ pub type Roast {
     some(second) => second == @readings.size - 1
     none => @readings.size == time_limit + 1
   }
+  // The heat and the air follow just the keyframes that have fired.
+  claim track(:heat, @recipe, @log, @readings).follows()
+  claim track(:air, @recipe, @log, @readings).follows()
 
 pub fn Roast.new(recipe: Recipe, batch: Batch) -> Roast {
   claim result.recipe == recipe and result.batch == batch
@@ -45,15 +49,18 @@ pub fn Roast.new(recipe: Recipe, batch: Batch) -> Roast {
   var readings = List<Reading>()
 
   while readings.size <= time_limit and log.fired_at[recipe.drop_step()] is none {
+    invariant track(:heat, recipe, log, readings).leads_to(heat)
+    invariant track(:air, recipe, log, readings).leads_to(air)
+
+    spec old_log = log
+    spec old_heat = heat
+    spec old_air = air
+
     now = readings.size
     beans = drum.bean_reading()
-    for step in log.tick(beans) {
-      keyframe = recipe.keyframes.get(step) else continue  // The drop turns no dial.
-      match keyframe.control {
-        :heat => heat.turn(keyframe.level, keyframe.glide, now)
-        :air => air.turn(keyframe.level, keyframe.glide, now)
-      }
-    }
+    steps = log.tick(beans)
+    turn(edit heat, :heat, recipe.keyframes, steps, now)
+    turn(edit air, :air, recipe.keyframes, steps, now)
 
     reading = Reading {
       beans,
@@ -64,10 +71,25 @@ pub fn Roast.new(recipe: Recipe, batch: Batch) -> Roast {
     }
 
     drum.run(reading.heat, reading.air)
+    proof keeps_following(:heat, recipe, old_log, log, steps, readings, reading, old_heat, heat)
+    proof keeps_following(:air, recipe, old_log, log, steps, readings, reading, old_air, air)
     readings.push(reading)
   }
 
   Roast { recipe, batch, log, readings }
+}
+
+// Turns one control's dial by each of its keyframes among the steps that fire now.
+fn turn(edit dial: Dial, control: Control, keyframes: [Keyframe], steps: [Size], now: Second) {
+  proved require every i in 1..steps.size { steps[i - 1] < steps[i] }
+  claim is_turned(old dial, dial, control, keyframes, steps, now)
+
+  for i, step in steps {
+    invariant is_turned(old dial, dial, control, keyframes, steps[..i], now)
+
+    keyframe = keyframes.get(step) else continue  // The drop turns no dial.
+    if keyframe.control == control { dial.turn(keyframe.level, keyframe.glide, now) }
+  }
 }
 
 // The roast time, in seconds.

@@ -56,7 +56,7 @@ fn replayed_level(roast: Roast, control: Control, now: Int) -> Int {
 
 test "the controls follow just the keyframes that have fired" (recipe: Recipe, batch: Batch) {
   roast = Roast(Recipe { ..recipe, drop: :time(600) }, batch)
-  for now in 0..=600 by 7 {
+  for now in 0..=600 {
     expect roast.at(now).heat == replayed_level(roast, :heat, now)
     expect roast.at(now).air == replayed_level(roast, :air, now)
   }
