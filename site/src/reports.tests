@@ -1,0 +1,136 @@
+// Reads back all that the page reports of a plan, and compares it with a plain model.
+import json
+import random
+import test_tabs { BrowserTab, css, open_blank_tab }
+import ./rules/batch { Batch }
+import ./rules/cue { Cue }
+import ./rules/examples
+import ./rules/model { Model, minutes }
+import ./rules/plan { Plan }
+import ./rules/recipe { Keyframe, Recipe }
+import ./rules/samples { heavy, light, recipe_of }
+
+with test_tabs
+
+fn open_with(plan: Plan) -> BrowserTab {
+  tab = open_blank_tab()
+  tab.store(:local, "plan", json.encode(plan))
+  tab.visit("/")
+  tab
+}
+
+// The cues are round numbers near those of real recipes, so that steps often share a milestone, and
+// fire in some batches but not in others.
+fn draw_plan(seed: u64, keyframe_count: Int, batch_count: Int) -> Plan {
+  var chance = random.new(seed)
+  var keyframes = List<Keyframe>()
+  for id in 0..keyframe_count {
+    keyframes.push(Keyframe {
+      id,
+      cue: draw_cue(edit chance, 0),
+      control: if chance.below(3) == 0 { :air } else { :heat },
+      level: [0, 40, 70, 100, 100][chance.below(5)],
+      glide: 20 * chance.below(3),
+    })
+  }
+
+  var batches = List<Batch>()
+  for id in reverse 0..batch_count {
+    (grams, moisture) = (100 + chance.below(501), 70 + chance.below(81))
+    batches.push(Batch { id, name: "Lot {id}", grams, moisture })
+  }
+
+  drop = draw_cue(edit chance, 2)
+  Plan { recipe: Recipe { ..examples.first_plan.recipe, keyframes, drop }, batches }
+}
+
+fn draw_cue(edit chance: random.Rng, earliest: Int) -> Cue {
+  notch = earliest + chance.below(9 - earliest)
+  match chance.below(3) {
+    0 => :time(150 * notch)
+    1 => :temperature(90 + 20 * notch)
+    else => :crack(20 * notch)
+  }
+}
+
+fn expect_reports(plan: Plan) {
+  tab = open_with(plan)
+  models = plan.batches.map(batch => Model(plan.recipe, batch))
+  for i, batch in plan.batches {
+    report = models[i].report()
+    expect tab.texts(css("#findings-{batch.id} :is(h4, li)")) == report
+    expect tab.is_visible(css("#findings-{batch.id} .clear")) == report.is_empty()
+
+    count = report.count(line => not line.contains(": "))  // That leaves just the titles.
+    expect tab.texts(css(".tray.batch-{batch.id} .problems"))
+      == if count == 0 { [] } else { ["{count}"] }
+    expect_row(tab, batch, models[i].lengths())
+  }
+
+  expect_steps(tab, plan, models)
+}
+
+fn expect_row(tab: BrowserTab, batch: Batch, lengths: [Int]) {
+  cells = tab.texts(css(".results tr:has(.batch-{batch.id}) :is(th, td)"))
+  expect cells[0] == batch.name
+  expect cells[1..5].map(cell => Text(cell.cut(' ').0)) == lengths.map(minutes)
+
+  percents =
+    cells[1..4].map(cell => (cell.cut(' ').1?.strip_suffix("%") else "").to_int() else -999)
+  expect percents.sum() == if lengths[3] == 0 { 0 } else { 100 }
+  for i, percent in percents {
+    expect (percent * lengths[3] - 100 * lengths[i]).abs() <= lengths[3]
+  }
+}
+
+fn expect_steps(tab: BrowserTab, plan: Plan, models: [Model]) {
+  followed = models[plan.batches.find_where(batch => batch.id == 1) else 0]
+  var expected: List<Text> = ["0:00"]
+  for step in 0..=plan.recipe.keyframes.size {
+    if models.any(model => model.fires_at(step) is none) {
+      expected.push("Left waiting")
+    } else if models.any(model => model.is_out_of_order(step)) {
+      expected.push("Out of order")
+    }
+
+    expected.push(followed.fires_at(step).map(minutes) else "never")
+  }
+
+  expect tab.texts(css(".step :is(.badge, .when)")) == expected
+}
+
+test "the page reports what the model does, for any plan" (seed: u64, keyframes: u8, batches: u8) {
+  set_time_limit(120s)
+  expect_reports(draw_plan(seed, keyframes % 12, 1 + batches % 3))
+}
+
+test "the fullest plan is reported in full" {
+  set_time_limit(120s)
+  expect_reports(draw_plan(1, 50, 6))
+}
+
+test "each example is reported for the smallest batch and the largest" {
+  set_time_limit(120s)
+  batches = [
+    Batch { id: 0, name: "Least", grams: 100, moisture: 70 },
+    Batch { id: 1, name: "Small", grams: 100, moisture: 90 },
+    Batch { id: 2, name: "Most", grams: 600, moisture: 150 },
+  ]
+  for recipe in examples.recipes { expect_reports(Plan { recipe, batches }) }
+}
+
+test "a roast that's dropped as it begins is reported" {
+  plan = examples.first_plan
+  expect_reports(Plan { ..plan, recipe: Recipe { ..plan.recipe, drop: :time(0) } })
+}
+
+// Few of the drawn plans have a second stall.
+test "each of a batch's stalls is reported and drawn" {
+  changes = [(100, 0), (300, 100), (450, 0), (650, 100)]
+  recipe = recipe_of(changes.map(((at, level)) => (:time(at), :heat, level)), :crack(30))
+  expect_reports(Plan { recipe, batches: [light, heavy] })
+
+  tab = open_with(Plan { recipe, batches: [light] })
+  expect tab.texts(css(".finding h4")) == ["Stalls from 4:09 to 5:29", "Stalls from 8:45 to 11:35"]
+  expect tab.count(css(".chart .stall")) == 2
+}

@@ -1,0 +1,115 @@
+// A slow, plain version of what the page reports of a batch, written from README.md. It takes the
+// beans' temperatures and colors from a Roast, and shares nothing else with the rules.
+import ./batch { Batch }
+import ./cue { Cue }
+import ./recipe { Recipe }
+import ./roast { Roast }
+
+pub type Model { recipe: Recipe, batch: Batch, beans: List<Int>, colors: List<Int> }
+
+pub fn Model.new(recipe: Recipe, batch: Batch) -> Model {
+  readings = Roast(recipe, batch).readings
+  Model {
+    recipe,
+    batch,
+    beans: readings.map(reading => Int(reading.beans)),
+    colors: readings.map(reading => Int(reading.darkness)),
+  }
+}
+
+pub fn minutes(seconds: Int) -> Text { "{seconds / 60}:{seconds % 60 / 10}{seconds % 10}" }
+
+fn cue_name(cue: Cue) -> Text {
+  match cue {
+    :time(second) => minutes(second)
+    :temperature(degrees) => "{degrees} °C"
+    :crack(delay) => if delay == 0 { "first crack" } else { "first crack + {minutes(delay)}" }
+  }
+}
+
+fn Model.end(self) -> Int { @beans.size - 1 }
+
+fn Model.steps(self) -> List<Int> { List.filled_by(@recipe.keyframes.size + 1, step => step) }
+
+fn Model.cue(self, step: Int) -> Cue { @recipe.keyframes.get(step)?.cue else @recipe.drop }
+
+fn Model.comes_at(self, cue: Cue) -> Int? {
+  cracks_at = 196_00 + 80 * (@batch.moisture - 110) / 10
+  second: Int = match cue {
+    :time(at) => at
+    :temperature(degrees) => try @beans.find_where(it => it >= 100 * degrees)
+    :crack(delay) => delay + (try @beans.find_where(it => it >= cracks_at))
+  }
+
+  if second > @end() { none } else { some(second) }
+}
+
+pub fn Model.fires_at(self, step: Int) -> Int? { @comes_at(@cue(step)) }
+
+fn Model.passes(self, step: Int, other: Int) -> Bool {
+  other < step and (@fires_at(step) else return false) < (@fires_at(other) else return false)
+}
+
+pub fn Model.is_out_of_order(self, step: Int) -> Bool {
+  @steps().any(other => @passes(step, other) or @passes(other, step))
+}
+
+// The lengths of drying, browning and development, and then the roast time.
+pub fn Model.lengths(self) -> List<Int> {
+  yellow = @comes_at(:temperature(150)) else @end()
+  crack = @comes_at(:crack(0)) else @end()
+  [yellow, crack - yellow, @end() - crack, @end()]
+}
+
+// Each finding's title, followed by the steps that it lists.
+pub fn Model.report(self) -> List<Text> { @unreached() + @jumps() + @stalls() + @burning() }
+
+fn Model.step_name(self, step: Int) -> Text {
+  change = @recipe.keyframes.get(step).map(it => "{it.control.label} to {it.level}%") else "Drop"
+  "Step {step + 1}: {change} at {cue_name(@cue(step))}"
+}
+
+fn Model.unreached(self) -> List<Text> {
+  has_cracked = @comes_at(:crack(0)) is not none
+  awaited = @steps().map(step => match @cue(step) {
+    :crack(_) if not has_cracked => Cue.crack(0)
+    else => @cue(step)
+  })
+
+  var lines = List<Text>()
+  for milestone in Set.of([Cue.temperature(150), Cue.crack(0)] + awaited) {
+    if @comes_at(milestone) is not none { continue }
+    lines.push("Never reaches {cue_name(milestone)}")
+    lines += @steps().filter(step => awaited[step] == milestone).map(step => @step_name(step))
+  }
+
+  lines
+}
+
+fn Model.jumps(self) -> List<Text> {
+  var lines = List<Text>()
+  for step in @steps() {
+    passed = @steps().filter(other => @passes(step, other))
+    if not passed.is_empty() { lines.push("Step {step + 1} fires out of order") }
+    for other in passed {
+      time = minutes(@fires_at(other) else panic("a step that's passed fires"))
+      suffix = if @cue(other) is :time(_) { "" } else { ", which comes at {time}" }
+      lines.push(@step_name(other) + suffix)
+    }
+  }
+
+  lines
+}
+
+fn Model.stalls(self) -> List<Text> {
+  slow = List.filled_by(max(@end() - 29, 0), start => start)
+    .filter(start => @beans[start + 30] - @beans[start] < 100)
+  starts = slow.filter(start => not slow.any(other => start - 60 <= other < start))
+  lasts = slow.filter(start => not slow.any(other => start < other <= start + 60))
+  List.filled_by(starts.size, i => "Stalls from {minutes(starts[i])} to {minutes(lasts[i] + 30)}")
+}
+
+fn Model.burning(self) -> List<Text> {
+  second = @colors.find_where(color => color > 95) else return []
+  ["Burns at {minutes(second)}"]
+}
