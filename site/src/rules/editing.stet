@@ -23,6 +23,14 @@ pub fn with_keyframe(
   second: Second,
   level: Percent,
 ) -> (Recipe, Size) {
+  // The id is a new one, and no keyframe is lost.
+  claim every keyframe in roast.recipe.keyframes {
+    keyframe.id != result.1 and result.0.keyframes.has(keyframe)
+  }
+
+  claim result.0.keyframes.size == roast.recipe.keyframes.size + 1
+  claim result.0 == Recipe { ..roast.recipe, keyframes: result.0.keyframes }
+
   var recipe = roast.recipe
   var id = 0
   while recipe.keyframes.any(keyframe => keyframe.id == id) { id += 1 }
@@ -39,8 +47,15 @@ pub fn is_out_of_order(roast: Roast, step: Size) -> Bool {
   find_jumps(roast.log.fired_at).any(jump => jump.step == step or jump.passed.has(step))
 }
 
+// Whether two recipes differ in nothing but the order of their keyframes.
+pub spec fn is_reordered(a: Recipe, b: Recipe) -> Bool {
+  is_permutation(a.keyframes, b.keyframes) and a == Recipe { ..b, keyframes: a.keyframes }
+}
+
 // If a keyframe is out of order in this batch, moves it above the first that fires after it.
 pub fn move_into_order(edit recipe: Recipe, step: Size, batch: Batch) {
+  claim is_reordered(recipe, old recipe)
+
   roast = Roast(recipe, batch)
   if not is_out_of_order(roast, step) { return }
 
@@ -52,6 +67,8 @@ pub fn move_into_order(edit recipe: Recipe, step: Size, batch: Batch) {
 
 // Lists the keyframes as they fire in this roast, with those that never do at the end.
 pub fn in_firing_order(roast: Roast) -> Recipe {
+  claim is_reordered(result, roast.recipe)
+
   steps = List
     .filled_by(roast.recipe.keyframes.size, step => step)
     .sorted_by(step => roast.fired_at(step) else Int.max_value())

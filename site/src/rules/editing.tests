@@ -29,3 +29,18 @@ test "sorting by a batch leaves nothing out of order in it" (recipe: Recipe, bat
   expect sorted.readings == roast.readings and find_jumps(sorted.log.fired_at) == []
   expect ids(sorted.recipe).sorted() == ids(recipe).sorted()
 }
+
+test "a new keyframe takes a free id, though it's not the next" {
+  var recipe = three
+  _ = recipe.keyframes.remove(0)
+  (added, id) = with_keyframe(Roast(recipe, light), :air, 0, 70)
+  expect id == 0 and ids(added) == [0, 1, 2]
+}
+
+test "sorting puts the keyframes that never fire last, and keeps ties as they were" {
+  recipe = recipe_of(
+    [(:time(900), :air, 1), (:time(50), :heat, 2), (:time(50), :heat, 3), (:time(9), :air, 4)],
+    :time(60),
+  )
+  expect ids(in_firing_order(Roast(recipe, light))) == [3, 1, 2, 0]
+}

@@ -102,7 +102,8 @@ fn Model.jumps(self) -> List<Text> {
 }
 
 fn Model.stalls(self) -> List<Text> {
-  slow = List.filled_by(max(@end() - 29, 0), start => start)
+  slow = List
+    .filled_by(max(@end() - 29, 0), start => start)
     .filter(start => @beans[start + 30] - @beans[start] < 100)
   starts = slow.filter(start => not slow.any(other => start - 60 <= other < start))
   lasts = slow.filter(start => not slow.any(other => start < other <= start + 60))

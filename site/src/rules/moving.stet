@@ -1,6 +1,6 @@
 // What it does to a recipe to move one of its steps on a batch's timeline.
 import ./cue { Cue, Second, time_limit }
-import ./editing { is_out_of_order, move_into_order }
+import ./editing { is_out_of_order, is_reordered, move_into_order }
 import ./recipe { Recipe }
 import ./retime { anchor_of, cue_at }
 import ./roast { Roast }
@@ -49,6 +49,8 @@ pub fn Move.nudged(self, later: Int, higher: Int) -> Recipe {
 // Someone who takes a step past its neighbor means it to come after, so the list follows. A step
 // that was out of order already is left where it's listed, since they may be mending that.
 pub fn Move.settled(self, take moved: Recipe) -> Recipe {
+  claim is_reordered(result, old moved)
+
   if not is_out_of_order(@roast, @step) { move_into_order(edit moved, @step, @roast.batch) }
   moved
 }

@@ -39,3 +39,36 @@ test "a move changes no other step" (
   expect step == recipe.drop_step() or moved.drop == recipe.drop
   expect move.settled(moved).keyframes.size == recipe.keyframes.size
 }
+
+fn ids(recipe: Recipe) -> List<Size> { recipe.keyframes.map(keyframe => keyframe.id) }
+
+fn dragged(times: [Int], step: Size, to: Int) -> List<Size> {
+  roast = Roast(recipe_of(times.map(at => (:time(at), :air, 50)), :time(400)), light)
+  move = Move(roast, step)
+  ids(move.settled(move.by(to - times[step], 0)))
+}
+
+test "a keyframe moves in the list when it's taken past another, and not when it's level with it" {
+  expect dragged([100, 200, 300], 0, 201) == [1, 0, 2]
+  expect dragged([100, 200, 300], 0, 200) == [0, 1, 2]
+  expect dragged([100, 200, 300], 2, 99) == [2, 0, 1]
+  expect dragged([100, 200, 300], 2, 100) == [0, 2, 1]
+}
+
+test "a keyframe that was out of order already stays where it's listed" {
+  expect dragged([200, 100, 300], 0, 350) == [0, 1, 2]
+  expect dragged([200, 100, 300], 1, 50) == [0, 1, 2]
+}
+
+test "a notch is five seconds or a degree, and stops at each cue's limits" {
+  cues: List<Cue> = [:time(100), :temperature(100), :crack(10)]
+  roast = Roast(recipe_of(cues.map(cue => (cue, :air, 50)), :time(600)), light)
+  for (notches, expected) in [
+    (1, [Cue.time(105), :temperature(101), :crack(15)]),
+    (-999, [Cue.time(0), :temperature(30), :crack(0)]),
+    (999, [Cue.time(1200), :temperature(250), :crack(1200)]),
+  ] {
+    expect [0, 1, 2].map(step => Move(roast, step).nudged(notches, 0).keyframes[step].cue)
+      == expected
+  }
+}

@@ -15,6 +15,12 @@ fn are_distinct(ids: [Int]) -> Bool { Set.of(ids).size == ids.size }
 
 // Adds an ordinary batch, unless there's no room, and returns its id.
 pub fn Plan.add_batch(edit self) -> BatchId? {
+  claim (result is none) == (every id in 0..6 {
+    any batch in old @batches { batch.id == id }
+  })
+
+  claim @recipe == old @recipe and (old @batches).is_prefix_of(@batches)
+
   id = try List.filled_by(most_batches, i => i).first_where(i => @batches.all(it => it.id != i))
   @batches.push(Batch { id, name: "Batch {id + 1}", grams: 350, moisture: 110 })
   id
