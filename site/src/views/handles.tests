@@ -100,3 +100,43 @@ test "a double click adds a keyframe in a lane, but not on another keyframe" {
   tab.double_click(css(".lane-air"))
   expect tab.is_visible("Step 5: Air to 50% at 188 °C")
 }
+
+test "a drag that's straight up leaves the cue alone, and one that's level leaves the level" {
+  tab = open_wide()
+  point(tab, ".lane-air", 120, 45)
+  tab.pointer_down()
+  point(tab, ".lane-air", 123, 80)
+  tab.pointer_up()
+  expect tab.is_visible("Step 1: Air to 80% at 2:00")
+  tab.click("Undo")  // That made the roasts longer, and the axis with them.
+
+  point(tab, ".lane-air", 120, 45)
+  tab.pointer_down()
+  point(tab, ".lane-air", 180, 42)
+  tab.pointer_up()
+  expect tab.is_visible("Step 1: Air to 45% at 3:00")
+}
+
+test "the keys change nothing during a drag" {
+  tab = open_wide()
+  lift_first_step(tab, 240, 70)
+  for key in ["right", "delete", "h"] { tab.press(key) }
+  tab.pointer_up()
+  expect tab.is_visible("Step 1: Air to 70% at 4:00") and tab.count(css(".lane .handle")) == 6
+  tab.click("Undo")
+  expect tab.is_visible("Step 1: Air to 45% at 2:00") and tab.is_disabled("Undo")
+}
+
+test "a keyframe that never fires waits at the end of the followed roast" {
+  tab = open_wide()
+  tab.click("Step 3: Air to 60% at 5:30")
+  tab.type("Time", "11:00")
+  tab.press("enter")
+  expect tab.texts(css(".handle.waiting")) == ["3"]
+  expect tab.attribute("Move step 3", "data-tip") == "Air to 60% at 11:00, which never fires"
+
+  (waiting, drop) = (tab.bounding_box("Move step 3"), tab.bounding_box("Move step 7"))
+  expect drop.x - waiting.width <= waiting.x <= drop.x + drop.width
+  tab.click("Río Claro")
+  expect tab.count(css(".handle.waiting")) == 0
+}

@@ -78,6 +78,16 @@ test "a keyframe is added at the playhead, changed and deleted" {
   expect tab.texts(css(".batch-1 .dials")) == ["Heat 75% · Air 45%"] and tab.count(times) == 8
 }
 
+test "a temperature and a delay can be typed" {
+  tab = open_tab("/")
+  tab.click("Step 2: Heat to 75% at 150 °C")
+  enter(tab, "Beans at", "130")
+  tab.click("Step 6: Air to 80% at first crack + 0:30")
+  enter(tab, "Delay", "0:45")
+  expect tab.is_visible("Step 2: Heat to 75% at 130 °C")
+  expect tab.is_visible("Step 6: Air to 80% at first crack + 0:45")
+}
+
 test "what's half typed for one step doesn't go to the next" {
   tab = open_tab("/")
   tab.click("Step 1: Air to 45% at 2:00")
