@@ -5,9 +5,11 @@ import test_tabs { BrowserTab, css, open_blank_tab }
 import ./rules/batch { Batch }
 import ./rules/cue { Cue }
 import ./rules/examples
+import ./rules/findings { findings }
 import ./rules/model { Model, minutes }
 import ./rules/plan { Plan }
 import ./rules/recipe { Keyframe, Recipe }
+import ./rules/roast { Roast }
 import ./rules/samples { heavy, light, recipe_of }
 
 with test_tabs
@@ -55,19 +57,54 @@ fn draw_cue(edit chance: random.Rng, earliest: Int) -> Cue {
 
 fn expect_reports(plan: Plan) {
   tab = open_with(plan)
+  tab.type(
+    "Playhead",
+    "{plan.batches.map(batch => Roast(plan.recipe, batch).duration()).max() else 0}",
+  )
   models = plan.batches.map(batch => Model(plan.recipe, batch))
   for i, batch in plan.batches {
-    report = models[i].report()
-    expect tab.texts(css("#findings-{batch.id} :is(h4, li)")) == report
-    expect tab.is_visible(css("#findings-{batch.id} .clear")) == report.is_empty()
-
-    count = report.count(line => not line.contains(": "))  // That leaves just the titles.
-    expect tab.texts(css(".tray.batch-{batch.id} .problems"))
-      == if count == 0 { [] } else { ["{count}"] }
+    expect_findings(tab, Roast(plan.recipe, batch), models[i].report())
     expect_row(tab, batch, models[i].lengths())
+    expect_ending(tab, batch, models[i])
   }
 
   expect_steps(tab, plan, models)
+  expect_verdict(tab, models.map(model => model.final_color()).sorted())
+  expect tab.count(css(".chart .stall"))
+    == models.flat_map(model => model.report()).count(line => line.starts_with("Stalls"))
+}
+
+fn expect_findings(tab: BrowserTab, roast: Roast, report: List<Text>) {
+  id = roast.batch.id
+  expect tab.texts(css("#findings-{id} :is(h4, li)")) == report
+  expect tab.is_visible(css("#findings-{id} .clear")) == report.is_empty()
+
+  count = report.count(line => not line.contains(": "))  // That leaves just the titles.
+  expect tab.texts(css(".tray.batch-{id} .problems")) == if count == 0 { [] } else { ["{count}"] }
+
+  // The rules' own tests say what these sentences should be.
+  expect tab.texts(css("#findings-{id} h4 + p")) == findings(roast).map(finding => finding.detail)
+}
+
+fn expect_ending(tab: BrowserTab, batch: Batch, model: Model) {
+  lengths = model.lengths()
+  expect tab.count(css(".phases.batch-{batch.id} .phase")) == lengths[..3].count(it => it > 0)
+
+  ending = if model.is_cut_off() { "Cut off" } else { "Dropped" }
+  stage = tab.texts(css(".tray.batch-{batch.id} .stage"))[0]
+  expect stage.starts_with(ending) and stage.ends_with(minutes(lengths[3]))
+}
+
+fn expect_verdict(tab: BrowserTab, sorted_colors: [Int]) {
+  spread = sorted_colors[sorted_colors.size - 1] - sorted_colors[0]
+  verb = if spread <= 3 { "match" } else { "differ" }
+  expected: Text = if sorted_colors.size == 1 {
+    "Add a batch to compare this one with."
+  } else {
+    "The batches {verb}, with final colors {spread.with_noun("point", "points")} apart."
+  }
+
+  expect tab.texts(css(".results .verdict")) == [expected]
 }
 
 fn expect_row(tab: BrowserTab, batch: Batch, lengths: [Int]) {
@@ -97,6 +134,11 @@ fn expect_steps(tab: BrowserTab, plan: Plan, models: [Model]) {
   }
 
   expect tab.texts(css(".step :is(.badge, .when)")) == expected
+
+  drop = plan.recipe.keyframes.size
+  tab.click(css(".steps > .step:last-child .summary"))
+  expect tab.texts(css(".firing-times b"))
+    == models.map(model => model.fires_at(drop).map(minutes) else "never")
 }
 
 test "the page reports what the model does, for any plan" (seed: u64, keyframes: u8, batches: u8) {
@@ -119,18 +161,30 @@ test "each example is reported for the smallest batch and the largest" {
   for recipe in examples.recipes { expect_reports(Plan { recipe, batches }) }
 }
 
-test "a roast that's dropped as it begins is reported" {
+test "a drop at the very start, the very end or just after first crack is reported" {
+  set_time_limit(120s)
   plan = examples.first_plan
-  expect_reports(Plan { ..plan, recipe: Recipe { ..plan.recipe, drop: :time(0) } })
+  for drop in [Cue.time(0), :time(1200), :crack(1)] {
+    expect_reports(Plan { ..plan, recipe: Recipe { ..plan.recipe, drop } })
+  }
+}
+
+test "batches that are three points apart match, and four don't" {
+  recipe = examples.recipes[2]
+  for (grams, spread) in [(320, 3), (326, 4)] {
+    batches = [Batch { ..light, grams: 300 }, Batch { ..light, id: 1, grams }]
+    colors = batches.map(batch => Model(recipe, batch).final_color())
+    expect colors[0] - colors[1] == spread
+    expect_reports(Plan { recipe, batches })
+  }
 }
 
 // Few of the drawn plans have a second stall.
-test "each of a batch's stalls is reported and drawn" {
+test "each of a batch's stalls is reported" {
   changes = [(100, 0), (300, 100), (450, 0), (650, 100)]
   recipe = recipe_of(changes.map(((at, level)) => (:time(at), :heat, level)), :crack(30))
   expect_reports(Plan { recipe, batches: [light, heavy] })
 
   tab = open_with(Plan { recipe, batches: [light] })
   expect tab.texts(css(".finding h4")) == ["Stalls from 4:09 to 5:29", "Stalls from 8:45 to 11:35"]
-  expect tab.count(css(".chart .stall")) == 2
 }

@@ -61,6 +61,10 @@ pub fn Model.lengths(self) -> List<Int> {
   [yellow, crack - yellow, @end() - crack, @end()]
 }
 
+pub fn Model.is_cut_off(self) -> Bool { @comes_at(@recipe.drop) is none }
+
+pub fn Model.final_color(self) -> Int { @colors[@end()] }
+
 // Each finding's title, followed by the steps that it lists.
 pub fn Model.report(self) -> List<Text> { @unreached() + @jumps() + @stalls() + @burning() }
 

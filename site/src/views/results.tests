@@ -4,6 +4,8 @@ with test_tabs
 
 test "the table gives each batch's phases, time, temperature and color" {
   tab = open_tab("/")
+  expect tab.texts(css(".results thead th"))
+    == ["Batch", "Drying", "Browning", "Development", "Roast time", "At the drop", "Color"]
   expect tab.texts(css(".results tbody tr")) == [
     "Alto Sol 3:29 44% 2:48 35% 1:40 21% 7:57 208.0 °C Light 72",
     "La Loma 4:02 42% 3:54 41% 1:40 17% 9:36 203.8 °C Light 72",

@@ -16,6 +16,8 @@ test "each tray shows its batch as it is under the playhead" {
 
 test "a batch stays as it was dropped while the others go on" {
   tab = open_tab("/")
+  tab.type("Playhead", "476")
+  expect tab.texts(css(".tray.batch-0 .stage"))[0].starts_with("Development")
   tab.type("Playhead", "480")
   expect tab.texts(css(".tray.batch-0 :is(.temperature, .stage, .dials)"))
     == ["208.0 °C", "Dropped · 7:57", "Light · Color 72"]
