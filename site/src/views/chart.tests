@@ -46,3 +46,35 @@ test "the playhead, the guides and the marks agree with the axes" {
   tab.click("Move step 4")
   expect has_style(tab, css(".firing.batch-2"), "left: 57.738%")  // That's 8:05.
 }
+
+test "the guide, the colors and the keyframes change with the followed batch" {
+  // Alto Sol cracks at 194.8 °C, and its step 4 fires at 5:11. It ends at 72, and Río Claro at 73.
+  tab = open_tab("/")
+  tab.click("Alto Sol")
+  expect has_style(tab, css(".guide", text: "First crack"), "bottom: 69.571%")
+  expect has_style(tab, "Move step 4", "left: 37.024%")
+  expect tab.attribute(css("stop:last-child"), "stop-color") == "rgb(121 71 38)"
+  tab.click("Río Claro")
+  expect tab.attribute(css("stop:last-child"), "stop-color") == "rgb(118 69 37)"
+}
+
+test "each label on an axis is where its value is" {
+  tab = open_tab("/")
+  expect has_style(tab, css(".ruler span", text: "6:00"), "left: 42.857%")
+  expect has_style(tab, css(".scale", text: "200 °C"), "bottom: 71.429%")
+  expect has_style(tab, css(".scale.right", text: "20 °C/min"), "bottom: 35.714%")
+}
+
+test "the chart grows to hold a drum that's left at full heat" {
+  tab = open_tab("/")
+  tab.click("Recipes")
+  tab.click("New recipe")
+  tab.click("Charge")
+  tab.type("First heat slider", "100")
+
+  drum = (tab.attribute(css(".drum"), "points") else "").words().list()
+  peak = drum.filter_map(point => point.cut(',').1?.to_float()).max() else 0.0
+  height =
+    (tab.attribute(css(".chart .plot"), "viewBox") else "").words().list()[3].to_float() else 0.0
+  expect 280.0 < peak < height
+}

@@ -140,3 +140,17 @@ test "a keyframe that never fires waits at the end of the followed roast" {
   tab.click("Río Claro")
   expect tab.count(css(".handle.waiting")) == 0
 }
+
+test "the axis holds still during a drag that makes the roasts longer" {
+  tab = open_wide()
+  lift_first_step(tab, 120, 100)
+  expect tab.attribute("Playhead", "max") == "840"
+  tab.pointer_up()
+  expect tab.attribute("Playhead", "max") != "840"
+}
+
+test "the right button doesn't take hold of a keyframe" {
+  tab = open_wide()
+  tab.right_click("Move step 1")
+  expect tab.attribute("Move step 1", "aria-pressed") == "false"
+}

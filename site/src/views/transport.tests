@@ -39,3 +39,15 @@ test "dragging over the chart scrubs, and hovering doesn't" {
   tab.point_at(chart, width / 2.0, 20.0)
   expect tab.texts(now) == ["0:00"]
 }
+
+test "each speed plays that many seconds in one" {
+  tab = open_tab("/")
+  for (speed, time) in [("10×", "0:10"), ("30×", "0:30"), ("60×", "1:00")] {
+    tab.click("Back to the start")
+    tab.type("Speed", speed)
+    tab.click("Play")
+    wait(1010ms)
+    tab.click("Pause")
+    expect tab.texts(now) == [time]
+  }
+}
