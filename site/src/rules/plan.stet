@@ -32,5 +32,10 @@ pub fn Plan.change_batch(edit self, id: BatchId, change: fn(edit Batch)) {
 
 // The last batch stays, since there would be nothing to preview without it.
 pub fn Plan.remove_batch(edit self, id: BatchId) {
+  claim @recipe == old @recipe
+  claim every batch in old @batches {
+    @batches.has(batch) == (batch.id != id or old @batches.size == 1)
+  }
+
   if @batches.size > 1 { @batches.retain(batch => batch.id != id) }
 }

@@ -81,3 +81,24 @@ test "the page still opens if what was saved is damaged" {
   tab.visit("/")
   expect tab.texts(names) == ["Alto Sol", "La Loma", "Río Claro"]
 }
+
+test "a batch is still edited as itself once one before it has gone" {
+  tab = open_tab("/")
+  tab.click("Edit Alto Sol")
+  tab.click("Remove this batch")
+  tab.click("Edit La Loma")
+  weigh(tab, "333")
+  expect tab.texts(css(".sample")) == ["333 g · 11.0% water", "420 g · 12.5% water"]
+}
+
+test "what Undo and Redo bring back is saved, and a new change ends what could be redone" {
+  tab = open_tab("/")
+  tab.press("h")
+  tab.click("Undo")
+  tab.click("Redo")
+  expect open_tab("/").count(css(".lane .handle")) == 7
+  tab.click("Undo")
+  expect open_tab("/").count(css(".lane .handle")) == 6 and not tab.is_disabled("Redo")
+  tab.press("a")
+  expect tab.is_disabled("Redo")
+}

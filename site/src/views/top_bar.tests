@@ -46,6 +46,14 @@ test "a new recipe has no keyframes, and Undo brings the last one back" {
   expect tab.count(css(".lane .handle")) == 6
 }
 
+test "loading a recipe keeps the batches" {
+  tab = open_tab("/")
+  tab.click("Edit Alto Sol")
+  tab.click("Remove this batch")
+  load(tab, "Too gentle")
+  expect tab.texts(css(".follow")) == ["La Loma", "Río Claro"]
+}
+
 test "a downloaded plan opens in another browser" {
   tab = open_tab("/")
   load(tab, "Too gentle")
@@ -80,6 +88,8 @@ test "a recipe can have fifty keyframes, and no more" {
   other = open_tab("/", browser: "other")
   open_file(other, "full.json", tab.downloads()[0].body)
   expect other.count(css(".lane .handle")) == 50
+  other.press_in("Move step 1", "delete")
+  expect other.count(css(".lane .handle")) == 49
 }
 
 test "odd names and ids survive a file" {
