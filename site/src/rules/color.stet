@@ -42,3 +42,18 @@ pub table shade_name(darkness: Darkness) -> Str {
 expect color_of(0) == stops[0].1 and color_of(100) == stops[7].1
 expect color_of(6) == Color { red: 170, green: 178, blue: 123 }
 expect shade_name(darkest_drinkable) == "Dark" and shade_name(darkest_drinkable + 1) == "Burnt"
+
+test "the shades come in order, and the beans only darken once they've yellowed" {
+  names = List.filled_by(101, darkness => Text(shade_name(darkness)))
+  expect Set.of(names).map(name => (name, names.find(name) else -1)) == [
+    ("Green", 0), ("Yellow", 18), ("Tan", 36), ("Cinnamon", 55), ("Light", 67), ("Medium", 77),
+    ("Dark", 85), ("Burnt", 96),
+  ]
+
+  for darkness in 24..100 {
+    (lighter, darker) = (color_of(darkness), color_of(darkness + 1))
+    expect darker.red <= lighter.red
+      and darker.green < lighter.green
+      and darker.blue <= lighter.blue
+  }
+}

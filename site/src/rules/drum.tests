@@ -15,6 +15,21 @@ test "the first second matches a sum done by hand" {
   expect drum.drum_reading() == 200_01
 }
 
+test "dry beans give off heat of their own from 185 °C, and no more of it past 225 °C" {
+  // With the drum as hot as they are, each degree over 185 adds 0.003 / 1.5 °C in a second.
+  for (degrees, expected) in [(180.0, 180_00), (205.0, 205_04), (225.0, 225_08), (260.0, 260_08)] {
+    var drum = Drum {
+      ..Drum(sample(300, 110), 200),
+      temperature: degrees,
+      bean_temperature: degrees,
+      water_grams: 0.0,
+    }
+
+    drum.run(0, 0)
+    expect drum.bean_reading() == expected
+  }
+}
+
 test "heavier beans, wetter beans and less heat are each slower" {
   usual = after(300, sample(300, 110)).bean_reading()
   expect after(300, sample(400, 110)).bean_reading() < usual

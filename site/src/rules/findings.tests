@@ -22,7 +22,9 @@ test "a step that's passed says when it does come" {
 test "a roast that's left too long is reported from the second that it burns" {
   roast = Roast(recipe_of([], :time(900)), light)
   [finding] = findings(roast) else panic("there's one finding")
-  expect finding.kind == :burnt
+  expect finding.kind == :burnt and finding.title == "Burns at {clock(finding.second)}"
+  expect finding.detail
+    == "The beans are black, at {degrees(roast.readings[finding.second].beans)}. Drop them sooner."
   expect roast.at(finding.second - 1).darkness == 95 and roast.at(finding.second).darkness == 96
 }
 

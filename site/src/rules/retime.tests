@@ -22,6 +22,20 @@ test "beans that are cooling have no milestone to offer" {
   expect natural_cue(roast, 1100) == :time(1100)
 }
 
+test "a degree that the beans passed over twenty seconds ago doesn't mark the moment" {
+  roast = Roast(recipe_of([(:time(30), :heat, 0)], :time(1200)), light)
+  peak = (roast.log.temperatures.max() else 0) / 100
+  reached = roast.log.temperatures.find_where(it => it >= 100 * peak) else panic("it's the peak")
+  expect natural_cue(roast, reached + 20) == :temperature(peak)
+  expect natural_cue(roast, reached + 21) == :time(reached + 21)
+}
+
+test "a step that never fires keeps its cue, whichever way the recipe is tied" {
+  roast = Roast(recipe_of([(:time(900), :air, 1), (:temperature(250), :air, 2)], :crack(30)), light)
+  expect tied_to_beans(roast).keyframes == roast.recipe.keyframes
+  expect tied_to_clock(roast).keyframes == roast.recipe.keyframes
+}
+
 test "tying a recipe to the clock doesn't change that batch's roast" (
   recipe: Recipe,
   batch: Batch,

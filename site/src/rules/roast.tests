@@ -33,6 +33,7 @@ test "the rate of rise is twice what the last half minute gained" {
   roast = Roast(recipe_of([], :time(300)), light)
   expect roast.rise(100) == 2 * (roast.at(100).beans - roast.at(70).beans)
   expect roast.rise(10) == 6 * (roast.at(10).beans - 20_00)
+  expect roast.rise(320) == roast.rise(300)
 }
 
 // Works a control's level out afresh, from the keyframes that had fired by then.
