@@ -49,7 +49,10 @@ pub fn Roast.new(recipe: Recipe, batch: Batch) -> Roast {
   var readings = List<Reading>()
 
   while readings.size <= time_limit and log.fired_at[recipe.drop_step()] is none {
+    // The heat has followed its keyframes so far, and its dial is set by the latest.
     invariant track(:heat, recipe, log, readings).leads_to(heat)
+
+    // The same goes for the air.
     invariant track(:air, recipe, log, readings).leads_to(air)
 
     spec old_log = log

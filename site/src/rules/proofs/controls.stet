@@ -90,10 +90,6 @@ proof fn past_is_unchanged(before: Track, after: Track, steps: [Size], second: I
   }
 
   claim if before.follows_at(second) { after.follows_at(second) }
-
-  prove every step in 0..before.keyframes.size {
-    after.has_fired(step, second) == before.has_fired(step, second)
-  }
 }
 
 proof fn one_second_more(
@@ -111,7 +107,6 @@ proof fn one_second_more(
   claim after.ends_with(dial)
   claim after.follows()
 
-  past_is_unchanged(before, after, steps, now - 1)
   prove after.ends_with(dial)
   prove after.follows_at(now)
   prove every second in 0..now { after.follows_at(second) } by {
