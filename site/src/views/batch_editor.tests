@@ -102,3 +102,11 @@ test "what Undo and Redo bring back is saved, and a new change ends what could b
   tab.press("a")
   expect tab.is_disabled("Redo")
 }
+
+test "a weight that's typed is kept when a click elsewhere closes the editor" {
+  tab = open_tab("/")
+  tab.click("Edit Alto Sol")
+  tab.type("Weight", "333")
+  tab.click(css("h1"))
+  expect not tab.is_visible("Weight") and sample(tab) == "333 g · 9.5% water"
+}

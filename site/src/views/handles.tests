@@ -154,3 +154,13 @@ test "the right button doesn't take hold of a keyframe" {
   tab.right_click("Move step 1")
   expect tab.attribute("Move step 1", "aria-pressed") == "false"
 }
+
+test "a level that's typed is kept when another keyframe is then dragged" {
+  tab = open_wide()
+  tab.click("Move step 6")
+  tab.type("Level", "81")
+  lift_first_step(tab, 180, 45)
+  tab.pointer_up()
+  expect tab.is_visible("Step 6: Air to 81% at first crack + 0:30")
+  expect tab.is_visible("Step 1: Air to 45% at 3:00")
+}
