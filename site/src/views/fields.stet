@@ -39,7 +39,7 @@ pub view Setting(
       on.change={bench.commit()}
     />
     <span class="input">
-      <input aria-label={label} value={unit.write(amount)} on.change={enter(value)}/>
+      <Entry aria-label={label} text={unit.write(amount)} on.enter={enter(value)}/>
       <span>{unit.symbol}</span>
     </span>
   </div>
@@ -54,5 +54,38 @@ pub view NameField(name: Str, on.rename: Name, ...input) {
     }
   }
 
-  <input maxlength="40" value={name} on.change={enter(value)} .../>
+  <Entry maxlength="40" text={name} on.enter={enter(value)} .../>
+}
+
+// A text field that hands over what's typed once the person has finished with it. The browser's
+// own change comes too late if a press elsewhere takes the field away, or if the page is closed.
+view Entry(text: Str, on.enter: Text, ...input) {
+  var typed: Text? = none
+
+  // The call is awaited so that it's made even if the field has gone.
+  action finish() {
+    overlap if running
+
+    if @typed.take() is some(finished) { await on.enter(finished) }
+  }
+
+  task finish_on_leaving {
+    on_exit(() => finish())
+    loop {
+      await race(
+        () => await Window.wait_for_press_outside(":focus"),
+        () => await Window.wait_for(["pagehide"]),
+      )
+      finish()
+    }
+  }
+
+  <input
+    value={@typed else text}
+    on.input={@typed = value}
+    on.change={finish()}
+    on.blur={finish()}
+    on.keydown.escape={@typed = none}
+    ...
+  />
 }
