@@ -110,3 +110,17 @@ test "a weight that's typed is kept when a click elsewhere closes the editor" {
   tab.click(css("h1"))
   expect not tab.is_visible("Weight") and sample(tab) == "333 g · 9.5% water"
 }
+
+test "a weight that's shown is saved, though Escape closed the editor in mid-slide" {
+  tab = open_tab("/")
+  tab.click("Edit Alto Sol")
+  box = tab.bounding_box("Weight slider")
+  tab.point_at("Weight slider", box.width / 4.0, box.height / 2.0)
+  tab.pointer_down()
+  tab.point_at("Weight slider", box.width * 2.0, box.height / 2.0)
+  tab.press("escape")
+  tab.pointer_up()
+  expect sample(tab) == "600 g · 9.5% water"
+  tab.reload()
+  expect sample(tab) == "600 g · 9.5% water"
+}
