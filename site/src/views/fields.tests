@@ -97,3 +97,72 @@ test "Escape closes a batch's editor, and gives up what's half typed" {
   tab.click("Edit Alto Sol")
   expect tab.value("Weight") == "220" and tab.is_disabled("Undo")
 }
+
+fn point_along(tab: BrowserTab, slider: Str, part: F64) {
+  box = tab.bounding_box(slider)
+  tab.point_at(slider, box.width * part, box.height / 2.0)
+}
+
+// Presses a slider in its middle, and takes it past its right end without letting go.
+fn hold_at_end(tab: BrowserTab, slider: Str) {
+  point_along(tab, slider, 0.5)
+  tab.pointer_down()
+  point_along(tab, slider, 0.7)
+  point_along(tab, slider, 1.1)
+}
+
+// A second tab knows only what's saved.
+fn expect_saved(tab: BrowserTab) {
+  other = open_tab("/")
+  for part in [css(".sample"), css(".step .what"), css(".results tbody tr")] {
+    expect other.texts(part) == tab.texts(part)
+  }
+
+  other.close()
+}
+
+test "what any slider shows is saved, whether or not it's ever let go" {
+  set_time_limit(120s)
+  tab = open_tab("/")
+  for (opener, field, _) in entries.filter(entry => not entry.1.ends_with("name")) {
+    before = tab.stored(:local, "plan")
+    show_field(tab, opener)
+    hold_at_end(tab, "{field} slider")
+    expect tab.stored(:local, "plan") != before
+    expect_saved(tab)
+    tab.pointer_up()
+    tab.click("Undo")
+    expect tab.is_disabled("Undo")
+  }
+}
+
+test "a slide that's cut short is a step of its own for Undo" {
+  tab = open_tab("/")
+  for field in ["Weight", "Moisture"] {
+    tab.click("Edit Alto Sol")
+    hold_at_end(tab, "{field} slider")
+    tab.press("escape")
+    tab.pointer_up()
+  }
+
+  for (button, sample) in [
+    ("Undo", "600 g · 9.5% water"),
+    ("Undo", "220 g · 9.5% water"),
+    ("Redo", "600 g · 9.5% water"),
+    ("Redo", "600 g · 15.0% water"),
+  ] {
+    tab.click(button)
+    expect tab.texts(css(".batch-0 .sample")) == [sample]
+  }
+}
+
+test "a slide that ends where it began leaves nothing to undo" {
+  tab = open_tab("/")
+  tab.click("Charge")
+  hold_at_end(tab, "First heat slider")
+  tab.pointer_up()
+  hold_at_end(tab, "First heat slider")
+  tab.pointer_up()
+  tab.click("Undo")
+  expect tab.value("First heat") == "90" and tab.is_disabled("Undo")
+}
