@@ -9,15 +9,19 @@ import ../rules/roast { Roast }
 var history = versions.History<Plan>.new()
 var followed_id: BatchId = 1
 
-// While something is being dragged, this is shown in place of the saved plan.
+// While a step is being dragged on the timeline, this is shown in place of the saved plan.
 var draft: Plan? = none
 
+// The plan as it was before the adjustments that aren't in the history yet.
+var before_step: Plan? = none
+
 live saved = storage.slot("plan", first_plan, on.outside_change: forget_history())
+live is_adjusted = @before_step is some(before) and before != @saved.value
 
 pub live saved_plan = @saved.value
 pub live plan = @draft else @saved_plan
-pub live can_undo = @history.can_undo()
-pub live can_redo = @history.can_redo()
+pub live can_undo = @is_adjusted or @history.can_undo()
+pub live can_redo = not @is_adjusted and @history.can_redo()
 pub live roasts = @plan.batches.map(batch => Roast(@plan.recipe, batch))
 
 // The timeline places the keyframes where they fire in this roast.
@@ -35,27 +39,38 @@ pub fn preview(make_change: fn(edit Plan)) {
 
 pub fn cancel_preview() { @draft = none }
 
-// Saves what's being previewed, as one step for Undo.
-pub fn commit() {
-  next = @draft.take() else return
+// Saves a change at once. It's part of one step for Undo with any others before `end_step`.
+pub fn adjust(make_change: fn(edit Plan)) {
+  cancel_preview()
+  var next = copy @saved.value
+  make_change(edit next)
   if next == @saved.value { return }
-  @history.record(@saved.value)
+  if @before_step is none { @before_step = @saved.value }
   @saved.set(next)
 }
 
+pub fn end_step() {
+  before = @before_step.take() else return
+  if before != @saved.value { @history.record(before) }
+}
+
+// Saves a change as a step of its own.
 pub fn change(make_change: fn(edit Plan)) {
-  preview(make_change)
-  commit()
+  end_step()
+  adjust(make_change)
+  end_step()
 }
 
 pub fn undo() {
   cancel_preview()
+  end_step()
   var version = copy @saved.value
   if @history.undo(edit version) { @saved.set(version) }
 }
 
 pub fn redo() {
   cancel_preview()
+  end_step()
   var version = copy @saved.value
   if @history.redo(edit version) { @saved.set(version) }
 }
@@ -63,5 +78,6 @@ pub fn redo() {
 // Once another tab has saved, an Undo here would erase its work.
 fn forget_history() {
   cancel_preview()
+  @before_step = none
   @history.clear()
 }

@@ -15,12 +15,12 @@ pub fn choose(id: StepId?) { @chosen = id }
 
 pub fn set_recipe(recipe: Recipe) { bench.change(plan => plan.recipe = recipe) }
 
-pub fn preview_cue(id: StepId, cue: Cue) {
-  bench.preview(plan => plan.recipe.set_cue(step_of(plan.recipe, id) else return, cue))
+pub fn adjust_cue(id: StepId, cue: Cue) {
+  bench.adjust(plan => plan.recipe.set_cue(step_of(plan.recipe, id) else return, cue))
 }
 
-pub fn preview_keyframe(id: Size, change: fn(edit Keyframe)) {
-  bench.preview(plan => {
+pub fn adjust_keyframe(id: Size, change: fn(edit Keyframe)) {
+  bench.adjust(plan => {
     if edit plan.recipe.keyframes.first_where(it => it.id == id) is some(keyframe) {
       change(edit keyframe)
     }

@@ -14,7 +14,7 @@ pub fn add_batch() {
 }
 
 pub view BatchEditor(batch: Batch) {
-  fn preview(change: fn(edit Batch)) { bench.preview(plan => plan.change_batch(batch.id, change)) }
+  fn adjust(change: fn(edit Batch)) { bench.adjust(plan => plan.change_batch(batch.id, change)) }
 
   <menus.Popover
     id="edit-batch-{batch.id}"
@@ -37,7 +37,7 @@ pub view BatchEditor(batch: Batch) {
         least={100}
         most={600}
         unit={:grams}
-        on.adjust={preview(it => it.grams = value)}
+        on.adjust={adjust(it => it.grams = value)}
       />
       <Setting
         label="Moisture"
@@ -45,7 +45,7 @@ pub view BatchEditor(batch: Batch) {
         least={70}
         most={150}
         unit={:moisture}
-        on.adjust={preview(it => it.moisture = value)}
+        on.adjust={adjust(it => it.moisture = value)}
       />
       <button
         class="ghost small"

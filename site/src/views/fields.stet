@@ -3,8 +3,8 @@ import ../rules/batch { Name }
 import ../rules/units { Unit }
 import ../state/bench
 
-// A slider and a field for one number. The caller previews each value that `on.adjust` gives it,
-// and this commits the last of them. A slider stops at `slides_to`, if few people need more.
+// A slider and a field for one number. The caller passes each value that `on.adjust` gives it to
+// bench.adjust, and this ends the step. A slider stops at `slides_to`, if few people need more.
 pub view Setting(
   label: Str,
   amount: Int,
@@ -17,7 +17,7 @@ pub view Setting(
   fn enter(typed: Str) {
     if unit.read(typed) is some(number) and least <= number <= most {
       on.adjust(number)
-      bench.commit()
+      bench.end_step()
     } else {
       toasts.show(
         "{label} has to be from {unit.write(least)} to {unit.write(most)} {unit.symbol}.",
@@ -26,7 +26,8 @@ pub view Setting(
     }
   }
 
-  <div class="setting">
+  // A slide that's cut short reports no change, so its step is still open when the next begins.
+  <div class="setting" on.pointerdown={bench.end_step()}>
     <span>{label}</span>
     <input
       type="range"
@@ -36,7 +37,7 @@ pub view Setting(
       max={slides_to else most}
       value={amount}
       on.input={on.adjust(value)}
-      on.change={bench.commit()}
+      on.change={bench.end_step()}
     />
     <span class="input">
       <Entry aria-label={label} text={unit.write(amount)} on.enter={enter(value)}/>

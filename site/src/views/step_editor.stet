@@ -12,7 +12,7 @@ import ./fields { Setting }
 import ./symbols { AnchorIcon }
 
 pub view ChargeEditor(recipe: Recipe) {
-  fn preview(change: fn(edit Recipe)) { bench.preview(plan => change(edit plan.recipe)) }
+  fn adjust(change: fn(edit Recipe)) { bench.adjust(plan => change(edit plan.recipe)) }
 
   <div class="editor settings">
     <Setting
@@ -21,21 +21,21 @@ pub view ChargeEditor(recipe: Recipe) {
       least={100}
       most={250}
       unit={:degrees}
-      on.adjust={preview(it => it.preheat = value)}
+      on.adjust={adjust(it => it.preheat = value)}
     />
     <Setting
       label="First heat"
       amount={recipe.heat}
       most={100}
       unit={:percent}
-      on.adjust={preview(it => it.heat = value)}
+      on.adjust={adjust(it => it.heat = value)}
     />
     <Setting
       label="First air"
       amount={recipe.air}
       most={100}
       unit={:percent}
-      on.adjust={preview(it => it.air = value)}
+      on.adjust={adjust(it => it.air = value)}
     />
   </div>
 }
@@ -48,7 +48,7 @@ pub view KeyframeEditor(keyframe: Keyframe, step: Size) {
       amount={keyframe.level}
       most={100}
       unit={:percent}
-      on.adjust={steps.preview_keyframe(keyframe.id, it => it.level = value)}
+      on.adjust={steps.adjust_keyframe(keyframe.id, it => it.level = value)}
     />
     <Setting
       label="Glide"
@@ -56,7 +56,7 @@ pub view KeyframeEditor(keyframe: Keyframe, step: Size) {
       most={time_limit}
       slides_to={120}
       unit={:time}
-      on.adjust={steps.preview_keyframe(keyframe.id, it => it.glide = value)}
+      on.adjust={steps.adjust_keyframe(keyframe.id, it => it.glide = value)}
     />
     <div class="editor-end">
       <FiringTimes step={step}/>
@@ -83,8 +83,9 @@ view CueEditor(id: StepId, step: Size, cue: Cue) {
   // The step stays where it is in the followed batch, as nearly as its new kind of cue allows.
   fn tie_to(anchor: Anchor) {
     if anchor == anchor_of(cue) { return }
-    steps.preview_cue(id, cue_at(bench.followed, anchor, place_of(bench.followed, step)))
-    bench.commit()
+    var recipe = copy bench.plan.recipe
+    recipe.set_cue(step, cue_at(bench.followed, anchor, place_of(bench.followed, step)))
+    steps.set_recipe(recipe)
   }
 
   <div class="segmented anchors" role="group" aria-label="Tied to">
@@ -100,7 +101,7 @@ view CueEditor(id: StepId, step: Size, cue: Cue) {
       amount={second}
       most={time_limit}
       unit={:time}
-      on.adjust={steps.preview_cue(id, :time(value))}
+      on.adjust={steps.adjust_cue(id, :time(value))}
     />
     :temperature(degrees) => <Setting
       label="Beans at"
@@ -108,7 +109,7 @@ view CueEditor(id: StepId, step: Size, cue: Cue) {
       least={30}
       most={250}
       unit={:degrees}
-      on.adjust={steps.preview_cue(id, :temperature(value))}
+      on.adjust={steps.adjust_cue(id, :temperature(value))}
     />
     :crack(delay) => <Setting
       label="Delay"
@@ -116,7 +117,7 @@ view CueEditor(id: StepId, step: Size, cue: Cue) {
       most={time_limit}
       slides_to={240}
       unit={:time}
-      on.adjust={steps.preview_cue(id, :crack(value))}
+      on.adjust={steps.adjust_cue(id, :crack(value))}
     />
   }
 }
