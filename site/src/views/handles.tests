@@ -164,3 +164,15 @@ test "a level that's typed is kept when another keyframe is then dragged" {
   expect tab.is_visible("Step 6: Air to 81% at first crack + 0:30")
   expect tab.is_visible("Step 1: Air to 45% at 3:00")
 }
+
+test "a keyframe that waits isn't made sooner by dragging it later" {
+  tab = open_wide()
+  tab.click("Step 3: Air to 60% at 5:30")
+  tab.type("Time", "11:00")
+  tab.press("enter")
+  tab.hover("Move step 3")
+  tab.pointer_down()
+  point(tab, ".lane-air", 700, 60)
+  tab.pointer_up()
+  expect tab.value("Time") == "11:00"
+}
