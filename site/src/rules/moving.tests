@@ -72,3 +72,24 @@ test "a notch is five seconds or a degree, and stops at each cue's limits" {
       == expected
   }
 }
+
+// Of two cues of one kind, the one with the greater number comes no sooner in any batch.
+fn number_of(cue: Cue) -> Int {
+  match cue {
+    :time(second) => second
+    :temperature(degrees) => degrees
+    :crack(delay) => delay
+  }
+}
+
+test "no step's cue moves against the drag" (recipe: Recipe, batch: Batch, which: u8, far: u8) {
+  step = Int(which) % (recipe.keyframes.size + 1)
+  move = Move(Roast(recipe, batch), step)
+  (sooner, later) = (move.by(-Int(far), 0).cues()[step], move.by(far, 0).cues()[step])
+  expect number_of(sooner) <= number_of(recipe.cues()[step]) <= number_of(later)
+}
+
+test "a step that waits can still be dragged into the roast" {
+  roast = Roast(recipe_of([(:time(900), :air, 50)], :time(400)), light)
+  expect Move(roast, 0).by(-30, 0).keyframes[0].cue == :time(370)
+}
