@@ -31,6 +31,9 @@ pub fn Move.by(self, seconds: Int, percent: Int) -> Recipe {
     return @changed(cue, percent)
   }
 
+  // A waiting step's cue is past the end of the roast already, so any moment in it would be sooner.
+  if seconds > 0 and @roast.fired_at(@step) is none { return @changed(cue, percent) }
+
   second = (place_of(@roast, @step) + seconds).clamp(0, @guide.duration())
   @changed(cue_at(@guide, anchor_of(cue), second), percent)
 }
