@@ -176,3 +176,23 @@ test "a keyframe that waits isn't made sooner by dragging it later" {
   tab.pointer_up()
   expect tab.value("Time") == "11:00"
 }
+
+fn lift_drop(tab: BrowserTab) {
+  point(tab, ".phases.batch-1", 590, 50)
+  tab.pointer_down()
+  point(tab, ".phases.batch-1", 500, 50)
+}
+
+// A lane would hear the release, even of a handle that had gone.
+fn let_go_over_chart(tab: BrowserTab) {
+  point(tab, ".chart", 500, 50)
+  tab.pointer_up()
+}
+
+test "following another batch gives up a drag of the drop" {
+  tab = open_wide()
+  lift_drop(tab)
+  tab.press_in("Alto Sol", "enter")
+  let_go_over_chart(tab)
+  expect tab.is_visible("Step 7: Drop at first crack + 1:40")
+}
