@@ -196,3 +196,16 @@ test "following another batch gives up a drag of the drop" {
   let_go_over_chart(tab)
   expect tab.is_visible("Step 7: Drop at first crack + 1:40")
 }
+
+test "once a drag is let go, what's shown is saved and the keys work, whatever was pressed in it" {
+  set_time_limit(120s)
+  tab = open_wide()
+  if each(true, false) { lift_drop(tab) } else { lift_first_step(tab, 240, 70) }
+  tab.press_in(each("Alto Sol", "Add a batch", "Add heat", "Tie all to the clock", "Play"), "enter")
+  let_go_over_chart(tab)
+  expect tab.texts(css(".step .what")) == open_tab("/").texts(css(".step .what"))
+
+  keyframes = tab.count(css(".lane .handle"))
+  tab.press_in("Back to the start", "a")
+  expect tab.count(css(".lane .handle")) == keyframes + 1
+}
