@@ -1,4 +1,5 @@
 // Moving a step on the timeline, by the pointer or by the arrow keys.
+import ../rules/batch { BatchId }
 import ../rules/editing { StepId, step_of }
 import ../rules/moving { Move }
 import ../rules/plan { Plan }
@@ -12,6 +13,7 @@ const slack = 5.0
 
 data Drag {
   plan: Plan,
+  batch: BatchId,
   move: Move,
   pointer: Int,
   x: F64,
@@ -25,10 +27,12 @@ var drag: Drag? = none
 pub live is_dragging = @drag is not none
 
 // If the plan changes under a drag, as from another tab, finishing it would overwrite that change.
+// If another batch is followed, the handle has jumped from under the pointer, or gone.
 task end_stale_drag {
-  restart on bench.saved_plan
+  restart on bench.saved_plan, bench.followed.batch.id
 
-  if @drag is some(held) and held.plan != bench.saved_plan { cancel() }
+  held = @drag else return
+  if held.plan != bench.saved_plan or held.batch != bench.followed.batch.id { cancel() }
 }
 
 pub fn begin(id: StepId, event: PointerEvent) {
@@ -38,6 +42,7 @@ pub fn begin(id: StepId, event: PointerEvent) {
   steps.choose(id)
   @drag = Drag {
     plan: bench.saved_plan,
+    batch: bench.followed.batch.id,
     move: Move(bench.followed, step),
     pointer: event.id,
     x: event.client_x,
