@@ -52,3 +52,8 @@ test "a recipe that's tied to the clock and then the beans is nearly as it was" 
     :crack(30), :crack(100),
   ]
 }
+
+test "a roast that only just cracks is still dropped once it's tied to the beans" {
+  roast = Roast(recipe_of([(:time(330), :heat, 20)], :time(540)), light)
+  expect 520 <= Roast(tied_to_beans(roast), light).duration() <= 560
+}
