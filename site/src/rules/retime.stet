@@ -58,6 +58,15 @@ pub fn tied_to_clock(roast: Roast) -> Recipe {
 
 // Ties each step that follows the clock, and fires in this roast, to what the beans are doing then.
 pub fn tied_to_beans(roast: Roast) -> Recipe {
+  // In this batch the same steps fire, the drop among them, and none moves by over 20 seconds.
+  spec tied = Roast(result, roast.batch).log.fired_at
+  claim result == roast.recipe or every step, fired in roast.log.fired_at {
+    match fired {
+      some(before) => tied.get(step) is some(some(after)) and (after - before).abs() <= 20
+      none => tied.get(step) is some(none)
+    }
+  }
+
   var recipe = roast.recipe
   for step, cue in roast.log.cues {
     if cue is :time(second) and second <= roast.duration() {
