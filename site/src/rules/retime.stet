@@ -1,8 +1,12 @@
 // Turns a moment in one batch's roast back into a cue, so that a step can be dragged along the
 // timeline, or tied to something else while it stays where it is.
 import ./cue { Cue, Second }
+import ./order { find_jumps }
 import ./recipe { Recipe }
 import ./roast { Roast }
+
+// A step that's tied to the beans may move by this many seconds.
+const leeway = 20
 
 pub table Anchor | label: Str {
   time           | "Clock"
@@ -41,7 +45,7 @@ pub fn natural_cue(roast: Roast, second: Second) -> Cue {
   cue = cue_at(roast, :temperature, second)
   if cue is :temperature(degrees)
       and roast.readings.find_where(reading => reading.beans >= degrees * 100) is some(reached)
-      and 0 <= second - reached <= 20 {
+      and 0 <= second - reached <= leeway {
     return cue
   }
 
@@ -56,7 +60,22 @@ pub fn tied_to_clock(roast: Roast) -> Recipe {
   recipe
 }
 
-// Ties each step that follows the clock, and fires in this roast, to what the beans are doing then.
+// Lists the steps that follow the clock, each with the beans' own milestone for the second in which
+// it fires. It leaves out those that have none.
+pub fn bean_cues(roast: Roast) -> List<(Size, Cue)> {
+  var cues = List<(Size, Cue)>()
+  for step, cue in roast.log.cues {
+    if cue is :time(second) and second <= roast.duration() {
+      natural = natural_cue(roast, second)
+      if natural is not :time(_) { cues.push((step, natural)) }
+    }
+  }
+
+  cues
+}
+
+// Ties those steps to the beans. One that's tied to a whole degree fires a little sooner, which
+// bends the curve for the rest. So each is tried, and stays on the clock if it would upset them.
 pub fn tied_to_beans(roast: Roast) -> Recipe {
   // In this batch the same steps fire, the drop among them, and none moves by over 20 seconds.
   spec tied = Roast(result, roast.batch).log.fired_at
@@ -68,11 +87,30 @@ pub fn tied_to_beans(roast: Roast) -> Recipe {
   }
 
   var recipe = roast.recipe
-  for step, cue in roast.log.cues {
-    if cue is :time(second) and second <= roast.duration() {
-      recipe.set_cue(step, natural_cue(roast, second))
-    }
+  for (step, cue) in bean_cues(roast) {
+    invariant recipe == roast.recipe or keeps_timing(roast, Roast(recipe, roast.batch))
+
+    var trial = recipe
+    trial.set_cue(step, cue)
+    if keeps_timing(roast, Roast(trial, roast.batch)) { recipe = trial }
   }
 
   recipe
+}
+
+fn keeps_timing(roast: Roast, trial: Roast) -> Bool {
+  (before, after) = (roast.log, trial.log)
+  for step, fired in before.fired_at {
+    if not are_close(fired, after.fired_at[step]) { return false }
+  }
+
+  are_close(before.first_crack, after.first_crack)
+    and find_jumps(before.fired_at) == find_jumps(after.fired_at)
+}
+
+fn are_close(a: Int?, b: Int?) -> Bool {
+  match (a, b) {
+    (some(first), some(second)) => (first - second).abs() <= leeway
+    else => a == b
+  }
 }

@@ -3,6 +3,7 @@ import widgets/toasts
 import ../rules/cue { Cue, Second }
 import ../rules/editing { StepId, step_of, with_keyframe }
 import ../rules/recipe { Control, Keyframe, Percent, Recipe, most_keyframes }
+import ../rules/retime { bean_cues, tied_to_beans }
 import ./bench
 import ./playback
 
@@ -39,6 +40,18 @@ pub fn add(control: Control, second: Second, level: Percent) {
 
 pub fn add_at_playhead(control: Control) {
   add(control, playback.now, bench.followed.at(playback.now).level(control))
+}
+
+pub fn tie_to_beans() {
+  roast = bench.followed
+  recipe = tied_to_beans(roast)
+  left = bean_cues(roast).count(((step, cue)) => recipe.cues()[step] != cue)
+  if left > 0 {
+    stay = left.with_noun("step stays", "steps stay")
+    toasts.show("{stay} on the clock, to keep {roast.batch.name}'s timing.")
+  }
+
+  set_recipe(recipe)
 }
 
 pub fn remove(id: Size) {

@@ -4,7 +4,7 @@ import extra/sortable { Sortable }
 import ../rules/editing { StepId, in_firing_order, step_of }
 import ../rules/order { find_jumps }
 import ../rules/recipe { Control, Keyframe }
-import ../rules/retime { anchor_of, tied_to_beans, tied_to_clock }
+import ../rules/retime { anchor_of, bean_cues, tied_to_clock }
 import ../rules/warnings { warning_for }
 import ../rules/wording { clock }
 import ../state/bench
@@ -65,7 +65,6 @@ pub view RecipePanel() {
 
 view WholeRecipe() {
   live by_clock = tied_to_clock(bench.followed)
-  live by_beans = tied_to_beans(bench.followed)
   live sorted = in_firing_order(bench.followed)
 
   <div class="whole-recipe">
@@ -75,7 +74,7 @@ view WholeRecipe() {
     <button disabled={@by_clock == @recipe} on.click={steps.set_recipe(@by_clock)}>
       <Icon name={icons.clock}/>"Tie all to the clock"
     </button>
-    <button disabled={@by_beans == @recipe} on.click={steps.set_recipe(@by_beans)}>
+    <button disabled={bean_cues(bench.followed).is_empty()} on.click={steps.tie_to_beans()}>
       <Icon name={icons.bean}/>"Tie all to the beans"
     </button>
     if not find_jumps(bench.followed.log.fired_at).is_empty() {

@@ -1,4 +1,7 @@
-import test_tabs { BrowserTab, css, open_tab }
+import json
+import test_tabs { BrowserTab, css, open_blank_tab, open_tab }
+import ../rules/plan { Plan }
+import ../rules/samples { light, recipe_of }
 
 with test_tabs
 
@@ -127,6 +130,18 @@ test "tying all to the clock keeps the followed batch, and spoils the others" {
   tab.click("Tie all to the beans")
   expect tab.is_visible("Step 7: Drop at first crack + 1:40")
   expect tab.count(css(".finding-unreached, .finding-out_of_order")) == 0
+  expect tab.is_disabled("Tie all to the beans") and not tab.has_text(css("body"), "on the clock")
+}
+
+test "a step that can't be tied to the beans stays on the clock, and the page says so" {
+  marginal = recipe_of([(:time(330), :heat, 20)], :time(540))
+  tab = open_blank_tab()
+  tab.store(:local, "plan", json.encode(Plan { recipe: marginal, batches: [light] }))
+  tab.visit("/")
+  tab.click("Tie all to the beans")
+  expect tab.is_visible("1 step stays on the clock, to keep Light's timing.")
+  expect tab.is_visible("Step 1: Heat to 20% at 5:30")
+  expect tab.is_visible("Step 2: Drop at first crack + 0:17")
 }
 
 test "the steps can be listed as they fire in the followed batch" {
