@@ -43,3 +43,12 @@ test "the page fits a phone, even with the last drop's handle at the edge" {
   tab.click("Step 1: Air to 55% at 120 °C")
   expect not tab.overflows_horizontally(css("html"))
 }
+
+test "the page fits a phone when a batch is named by a long lot code" {
+  tab = open_tab("/")
+  tab.resize(360, 740)
+  tab.click("Edit Alto Sol")
+  tab.type("Batch name", "COOP_SAN_IGNACIO_LOTE_2027_01_MUESTRA_12")
+  tab.press("enter")
+  expect not tab.overflows_horizontally(css("html"))
+}
