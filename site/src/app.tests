@@ -1,4 +1,7 @@
-import test_tabs { css, open_tab, role }
+import json
+import test_tabs { css, open_blank_tab, open_tab, role }
+import ./rules/examples { first_plan, recipes }
+import ./rules/recipe { Recipe }
 
 with test_tabs
 
@@ -51,4 +54,21 @@ test "the page fits a phone when a batch is named by a long lot code" {
   tab.type("Batch name", "COOP_SAN_IGNACIO_LOTE_2027_01_MUESTRA_12")
   tab.press("enter")
   expect not tab.overflows_horizontally(css("html"))
+}
+
+test "no name that's allowed spills out of its panel, at any width" {
+  var plan = first_plan
+  plan.recipe = Recipe { ..recipes[2], name: "W".repeat(40), heat: 100, drop: :time(500) }
+  for edit batch in plan.batches { batch.name = "{batch.id}{"W".repeat(39)}" }
+
+  tab = open_blank_tab()
+  tab.store(:local, "plan", json.encode(plan))
+  tab.visit("/")
+  tab.click("Step 1: Air to 45% at 2:00")
+  for width in [320, 360, 700, 1200, 1600] {
+    tab.resize(width, 800)
+    for part in [css("html"), css(".hint"), css(".recipe"), css(".results"), css(".finding")] {
+      expect not tab.overflows_horizontally(part)
+    }
+  }
 }
