@@ -33,5 +33,5 @@
 
 .add-steps, .whole-recipe { display: grid; grid-template-columns: 1fr 1fr; gap: 0.5rem }
 .whole-recipe { margin-top: 0.3rem; padding-top: 0.7rem; border-top: 1px solid var(--line) }
-.whole-recipe button { padding-inline: 0.4rem; font-size: 0.9rem }
+.whole-recipe button { padding-inline: 0.4rem; font-size: 0.9rem; white-space: normal }
 .whole-recipe .hint, .sort-steps { grid-column: 1 / -1 }

@@ -2,13 +2,13 @@
 
 .results { display: grid; grid-template-columns: minmax(0, 1fr); gap: 0.8rem }
 .results tr, .results thead th { --row-background: var(--panel); background: var(--panel) }
-.verdict { margin: 0 }
+.verdict { margin: 0; white-space: normal }
 .batch-name { color: var(--batch) }
 .swatch { display: inline-block; width: 1.6rem; height: 1rem; margin-inline: 0.5rem 2px; border-radius: 0.5rem; box-shadow: 0 0 0 1px var(--input); vertical-align: -0.15rem }
 
 .findings { display: grid; grid-template-columns: repeat(auto-fit, minmax(16rem, 1fr)); gap: 1rem }
 .findings section { display: grid; align-content: start; gap: 0.5rem }
-.findings h3 { margin: 0; color: var(--batch); font-size: 1rem; overflow-wrap: anywhere }
+.findings h3 { margin: 0; color: var(--batch); font-size: 1rem }
 
 .finding { --tone: var(--warning); display: flex; gap: 0.6rem; padding: 0.65rem 0.75rem; border-radius: 8px; background: var(--warning-soft); font-size: 0.9rem }
 .finding.clear { --tone: var(--success); background: var(--success-soft) }
