@@ -72,3 +72,14 @@ test "no name that's allowed spills out of its panel, at any width" {
     }
   }
 }
+
+test "the widest step fits its row, and the longest time its field, at any width" {
+  tab = open_tab("/")
+  tab.click("Step 6: Air to 80% at first crack + 0:30")
+  tab.type("Delay", "20:00")
+  tab.press("enter")
+  for width in [320, 360, 700, 1200, 1600] {
+    tab.resize(width, 800)
+    for part in ["Delay", css(".summary")] { expect not tab.overflows_horizontally(part) }
+  }
+}
