@@ -39,7 +39,7 @@ body { font-variant-numeric: tabular-nums }
 
 /* A setting is a label, a slider and a field, in a row. */
 .settings { display: grid; gap: 0.45rem }
-.setting { display: grid; grid-template-columns: 4.4rem minmax(0, 1fr) 5.4rem; align-items: center; gap: 0.5rem; font-size: 0.9rem }
+.setting { display: grid; grid-template-columns: 4.4rem minmax(0, 1fr) 6.4rem; align-items: center; gap: 0.5rem; font-size: 0.9rem }
 .setting input { width: 100%; min-width: 0 }
 .setting .input { gap: 0.25rem; padding-right: 0.45rem }
 .setting .input input { padding-inline: 0.3rem 0; text-align: end }

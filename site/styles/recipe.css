@@ -18,7 +18,7 @@
 .step:not(.open) .summary:hover { background: var(--paper) }
 .summary .number { display: grid; flex: none; place-items: center; width: 1.6rem; height: 1.6rem; border: 1.5px solid var(--control); border-radius: 50%; color: var(--control); font-size: 0.8rem; font-weight: 600 }
 .fired .number { background: var(--control); color: var(--panel) }
-.what { display: grid; flex: 1; line-height: 1.3; white-space: nowrap }
+.what { display: grid; flex: 1; line-height: 1.3; white-space: normal }
 .what b { font-weight: 600 }
 .what small { display: flex; align-items: center; gap: 0.2rem; color: var(--muted-foreground) }
 .summary svg { width: 0.85rem; height: 0.85rem }
