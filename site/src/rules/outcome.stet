@@ -45,6 +45,8 @@ pub fn outcome(roast: Roast) -> Outcome {
   claim if end > 0 { spans.sum(span => span.percent) == 100 }
   claim every span in spans { is_fair(span, end) }
 
+  claim never panics
+
   phases = Phases(roast)
   Outcome {
     id: roast.batch.id,

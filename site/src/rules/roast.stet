@@ -42,6 +42,7 @@ pub type Roast {
 
 pub fn Roast.new(recipe: Recipe, batch: Batch) -> Roast {
   claim result.recipe == recipe and result.batch == batch
+  claim never panics except [drum.hundredths]
 
   var drum = Drum(batch, recipe.preheat)
   var heat = Dial(recipe.heat), air = Dial(recipe.air)

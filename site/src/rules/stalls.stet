@@ -30,6 +30,7 @@ pub fn find_stalls(temperatures: [Hundredths]) -> List<Stall> {
     is_slow(temperatures, stall.start) and is_slow(temperatures, stall.end - 30)
   }
 
+  claim every stall in result { stall.start + 30 <= stall.end }
   claim every i in 1..result.size { result[i - 1].end + 30 < result[i].start }
 
   // No stall has a recovery of over half a minute inside it. That is, each of its slow half minutes
