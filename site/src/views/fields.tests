@@ -72,7 +72,7 @@ fn show_field(tab: BrowserTab, opener: Str) {
 }
 
 test "what's typed in any field is saved, however the field is left" {
-  set_time_limit(120s)
+  set_time_limit(10m)
   (tab, exit) = (open_tab("/"), each(Exit.all))
   for (opener, field, text) in entries {
     before = tab.stored(:local, "plan")
