@@ -2,15 +2,11 @@ import json
 import test_tabs { BrowserTab, css, open_blank_tab, open_tab }
 import ../rules/plan { Plan }
 import ../rules/samples { light, recipe_of }
+import ./actions { enter }
 
 with test_tabs
 
 const times = css(".step .when")
-
-fn enter(tab: BrowserTab, field: Str, text: Str) {
-  tab.type(field, text)
-  tab.press("enter")
-}
 
 test "the steps have the followed batch's times, and light up as the playhead passes" {
   tab = open_tab("/")

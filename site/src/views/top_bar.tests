@@ -4,18 +4,9 @@ import ../rules/batch { Batch }
 import ../rules/examples { first_plan }
 import ../rules/plan { Plan }
 import ../rules/recipe { Keyframe, Recipe }
+import ./actions { load, open_file, remove_batch }
 
 with test_tabs
-
-fn load(tab: BrowserTab, recipe: Str) {
-  tab.click("Recipes")
-  tab.click(recipe)
-}
-
-fn open_file(tab: BrowserTab, name: Str, contents: [u8]) {
-  tab.add_file(name, "application/json", contents)
-  tab.type(css("input[type=file]"), name)
-}
 
 test "a recipe that follows the beans gives matching batches, and one by the clock doesn't" {
   tab = open_tab("/")
@@ -48,8 +39,7 @@ test "a new recipe has no keyframes, and Undo brings the last one back" {
 
 test "loading a recipe keeps the batches" {
   tab = open_tab("/")
-  tab.click("Edit Alto Sol")
-  tab.click("Remove this batch")
+  remove_batch(tab, "Alto Sol")
   load(tab, "Too gentle")
   expect tab.texts(css(".follow")) == ["La Loma", "Río Claro"]
 }

@@ -1,0 +1,22 @@
+// Things that a person does on the page, for the tests that share them.
+import test_tabs { BrowserTab, css }
+
+pub fn load(tab: BrowserTab, recipe: Str) {
+  tab.click("Recipes")
+  tab.click(recipe)
+}
+
+pub fn open_file(tab: BrowserTab, name: Str, contents: [u8]) {
+  tab.add_file(name, "application/json", contents)
+  tab.type(css("input[type=file]"), name)
+}
+
+pub fn enter(tab: BrowserTab, field: Str, text: Str) {
+  tab.type(field, text)
+  tab.press("enter")
+}
+
+pub fn remove_batch(tab: BrowserTab, name: Str) {
+  tab.click("Edit {name}")
+  tab.click("Remove this batch")
+}
