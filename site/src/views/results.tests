@@ -1,4 +1,5 @@
-import test_tabs { css, open_tab }
+import test_tabs { BrowserTab, css, open_tab }
+import ./actions { enter, load, remove_batch }
 
 with test_tabs
 
@@ -38,4 +39,57 @@ test "a swatch has the batch's final color" {
   // A color of 72 is six sevenths of the way from the stop at 60 to the one at 74.
   swatch = open_tab("/").attribute(css(".results tr:has(.batch-0) .swatch"), "style") else ""
   expect swatch.contains("rgb(121, 71, 38)")
+}
+
+// The verdict is shown both in the top bar and over the results.
+fn expect_verdict(tab: BrowserTab, tone: Str, words: Text) {
+  expect tab.texts(css(".verdict.{tone}")) == [words, words]
+}
+
+const colors = css(".results td:last-child")
+
+test "a batch that never cracks can't be compared, but one that stalls can" {
+  tab = open_tab("/")
+  load(tab, "Too gentle")
+  expect_verdict(tab, "warning", "The batches differ, with final colors 6 points apart.")
+  remove_batch(tab, "La Loma")
+  expect_verdict(tab, "warning", "The batches can't be compared: Río Claro never cracks.")
+  expect tab.texts(colors) == ["Light 72", "Light 69"]
+
+  tab.click("Undo")
+  remove_batch(tab, "Río Claro")
+  expect_verdict(tab, "success", "The batches match, with final colors 3 points apart.")
+  expect tab.count(css(".findings section:has(.finding-stall)")) == 2
+}
+
+fn open_new_recipe(heat: Str) -> BrowserTab {
+  tab = open_tab("/")
+  load(tab, "New recipe")
+  tab.click("Charge")
+  enter(tab, "First heat", heat)
+  tab.click("Step 1: Drop at first crack + 1:30")
+  tab
+}
+
+test "batches that burn can't be compared" {
+  tab = open_new_recipe("100")
+  tab.click("Clock")
+  enter(tab, "Time", "20:00")
+  expect tab.texts(colors) == ["Burnt 100", "Burnt 100", "Burnt 100"]
+  expect_verdict(tab, "warning", "The batches can't be compared: Alto Sol burns.")
+}
+
+test "batches that are cut off can't be compared" {
+  tab = open_new_recipe("55")
+  tab.click("Temperature")
+  enter(tab, "Beans at", "240")
+  remove_batch(tab, "Alto Sol")
+  tab.click("Edit La Loma")
+  enter(tab, "Weight", "420")
+  enter(tab, "Moisture", "12.5")
+
+  // They crack at 19:02.
+  expect tab.texts(css(".results td:nth-child(4)")) == ["0:58 5%", "0:58 5%"]
+  expect tab.texts(colors) == ["Light 71", "Light 71"]
+  expect_verdict(tab, "warning", "The batches can't be compared: La Loma is cut off.")
 }
