@@ -69,7 +69,7 @@ fn expect_reports(plan: Plan) {
   }
 
   expect_steps(tab, plan, models)
-  expect_verdict(tab, models.map(model => model.final_color()).sorted())
+  expect_verdict(tab, models)
   expect tab.count(css(".chart .stall"))
     == models.flat_map(model => model.report()).count(line => line.starts_with("Stalls"))
 }
@@ -95,11 +95,15 @@ fn expect_ending(tab: BrowserTab, batch: Batch, model: Model) {
   expect stage.starts_with(ending) and stage.ends_with(minutes(lengths[3]))
 }
 
-fn expect_verdict(tab: BrowserTab, sorted_colors: [Int]) {
+fn expect_verdict(tab: BrowserTab, models: [Model]) {
+  sorted_colors = models.map(model => model.final_color()).sorted()
+  failings = models.filter_map(model => model.failing())
   spread = sorted_colors[sorted_colors.size - 1] - sorted_colors[0]
   verb = if spread <= 3 { "match" } else { "differ" }
   expected: Text = if sorted_colors.size == 1 {
     "Add a batch to compare this one with."
+  } else if spread <= 3 and failings.first() is some(failing) {
+    "The batches can't be compared: {failing}."
   } else {
     "The batches {verb}, with final colors {spread.with_noun("point", "points")} apart."
   }

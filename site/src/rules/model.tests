@@ -65,6 +65,14 @@ pub fn Model.is_cut_off(self) -> Bool { @comes_at(@recipe.drop) is none }
 
 pub fn Model.final_color(self) -> Int { @colors[@end()] }
 
+// Why the batch can't be compared with others, if it can't.
+pub fn Model.failing(self) -> Text? {
+  if @colors.any(color => color > 95) { return "{@batch.name} burns" }
+  if @comes_at(:crack(0)) is none { return "{@batch.name} never cracks" }
+  if @is_cut_off() { return "{@batch.name} is cut off" }
+  none
+}
+
 // Each finding's title, followed by the steps that it lists.
 pub fn Model.report(self) -> List<Text> { @unreached() + @jumps() + @stalls() + @burning() }
 

@@ -1,6 +1,7 @@
 import extra/data_table
 import ../rules/color { color_of, shade_name }
-import ../rules/outcome { Outcome, Span, are_alike, color_spread, outcome }
+import ../rules/outcome { Outcome, Span, outcome }
+import ../rules/verdict { verdict }
 import ../rules/wording { clock, degrees }
 import ../state/bench
 import ./findings { Findings }
@@ -27,16 +28,17 @@ pub view Results() {
 }
 
 pub view Verdict() {
-  live spread = color_spread(bench.roasts)
-  live points = @spread.with_noun("point", "points")
-
-  if bench.roasts.size == 1 {
-    <p class="verdict muted">"Add a batch to compare this one with."</p>
-  } else if are_alike(@spread) {
-    <p class="verdict status success">"The batches match, with final colors {@points} apart."</p>
-  } else {
-    <p class="verdict status warning">"The batches differ, with final colors {@points} apart."</p>
+  match verdict(bench.roasts) {
+    :alone => <p class="verdict muted">"Add a batch to compare this one with."</p>
+    :alike(spread) => <p class="verdict status success">"The batches match, {apart(spread)}."</p>
+    :different(spread) => <p class="verdict status warning">
+      "The batches differ, {apart(spread)}."
+    </p>
   }
+}
+
+fn apart(spread: Int) -> Text {
+  "with final colors {spread.with_noun("point", "points")} apart"
 }
 
 view Cell(row: Outcome, field: Str) {
