@@ -73,6 +73,21 @@ test "no name that's allowed spills out of its panel, at any width" {
   }
 }
 
+test "a verdict that names a batch fits the page, at any width" {
+  var plan = first_plan
+  plan.recipe.drop = :time(10)
+  plan.batches[0].name = "W".repeat(40)
+
+  tab = open_blank_tab()
+  tab.store(:local, "plan", json.encode(plan))
+  tab.visit("/")
+  expect tab.has_text(css(".verdict"), "{plan.batches[0].name} never cracks")
+  for width in [320, 360, 700, 1200, 1600] {
+    tab.resize(width, 800)
+    for part in [css("html"), css(".results")] { expect not tab.overflows_horizontally(part) }
+  }
+}
+
 test "the widest step fits its row, and the longest time its field, at any width" {
   tab = open_tab("/")
   tab.click("Step 6: Air to 80% at first crack + 0:30")

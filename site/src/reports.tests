@@ -150,6 +150,10 @@ test "the page reports what the model does, for any plan" (seed: u64, keyframes:
   expect_reports(draw_plan(seed, keyframes % 12, 1 + batches % 3))
 }
 
+test "a drawn plan whose batches look alike, though one never cracks, is reported" {
+  expect_reports(draw_plan(19, 9, 2))
+}
+
 test "the fullest plan is reported in full" {
   set_time_limit(120s)
   expect_reports(draw_plan(1, 50, 6))

@@ -33,7 +33,7 @@ body { font-variant-numeric: tabular-nums }
 .panel h2 { margin: 0; font-size: 1.1rem }
 
 /* These hold batches' names, which may be one long word, such as a lot code. */
-.hint, .firing-times, .findings { overflow-wrap: anywhere }
+.hint, .firing-times, .findings, .verdict { overflow-wrap: anywhere }
 
 .tools { --gap: 0.15rem }
 

@@ -30,7 +30,8 @@ pub view Help(on.close) {
         </Term>
         <Term name="Out of order">"A step fires sooner than one that's listed above it."</Term>
         <Term name="Color">
-          "From 0 for green to 100 for black. Batches within 3 points match."
+          "From 0 for green to 100 for black. Batches within 3 points match, unless one burns, "
+          "never cracks or is cut off."
         </Term>
       </dl>
       <div class="stack">

@@ -34,6 +34,9 @@ pub view Verdict() {
     :different(spread) => <p class="verdict status warning">
       "The batches differ, {apart(spread)}."
     </p>
+    :incomparable(batch, flaw) => <p class="verdict status warning">
+      "The batches can't be compared: {batch} {flaw.words}."
+    </p>
   }
 }
 
