@@ -1,6 +1,7 @@
 import json
+import random
 import test_tabs { BrowserTab, css, open_tab }
-import ../rules/examples { first_plan }
+import ../rules/examples { first_plan, recipes }
 import ../rules/plan { Plan }
 import ../rules/recipe { Recipe }
 import ./actions { enter, load, open_file }
@@ -60,4 +61,66 @@ test "the ten newest plans that files replaced are kept, each once" {
   choose(tab, "Lot 5")
   choose(tab, "Lot 12")
   expect listed(tab) == lots([5, 12, 11, 10, 9, 8, 7, 6, 4, 3])
+}
+
+fn saved_plan(tab: BrowserTab) -> Plan {
+  json.decode<Plan>(tab.stored(:local, "plan") else return first_plan)
+}
+
+type Deed = example | file | kept | rename | add_batch | undo | redo | reload
+
+const deeds: List<Deed> = Deed.all + [:example, :file, :file, :file, :file, :kept]
+
+// Does something in the tab. If that loads or opens a plan, this returns the one that it should.
+fn perform(tab: BrowserTab, deed: Deed, pick: Int, kept: [Plan]) -> Plan? {
+  match deed {
+    :example => {
+      recipe = recipes[pick % recipes.size]
+      expected = Plan { ..saved_plan(tab), recipe }
+      load(tab, recipe.name)
+      return expected
+    }
+    :file => {
+      open_file(tab, "{pick}.json", lot(pick))
+      return json.decode<Plan>(lot(pick))
+    }
+    :kept => if not kept.is_empty() {
+      tab.click("Recipes")
+      tab.click(css("[aria-label=Earlier] button:nth-of-type({pick % kept.size + 1})"))
+      return kept[pick % kept.size]
+    }
+    :rename => enter(tab, "Recipe name", "Mine {pick % 3}")
+    :add_batch => if tab.is_visible("Add a batch") {
+      tab.click("Add a batch")
+      tab.press("escape")
+    }
+    :undo => if tab.is_enabled("Undo") { tab.click("Undo") }
+    :redo => if tab.is_enabled("Redo") { tab.click("Redo") }
+    :reload => tab.reload()
+  }
+
+  none
+}
+
+test "whatever two tabs load, open, edit or undo, both list the plans that were replaced" (
+  seed: u64,
+) {
+  set_time_limit(5m)
+  var chance = random.new(seed), kept = List<Plan>()
+  tabs = [open_tab("/"), open_tab("/")]
+  for _ in 0..30 {
+    (tab, deed) = (tabs[if chance.below(4) == 0 { 1 } else { 0 }], deeds[chance.below(deeds.size)])
+    before = saved_plan(tab)
+    if perform(tab, deed, chance.below(15), kept) is some(after) {
+      expect saved_plan(tab) == after
+      if after != before and not (deed == :example and recipes.has(before.recipe)) {
+        kept = [before] + kept.filter(plan => plan != before)
+        kept.truncate(10)
+      }
+    }
+
+    for either in tabs {
+      expect listed(either) == kept.map(plan => Text(plan.recipe.name))
+    }
+  }
 }
