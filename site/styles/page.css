@@ -37,6 +37,11 @@ body { font-variant-numeric: tabular-nums }
 
 .tools { --gap: 0.15rem }
 
+/* The kept plans, in the Recipes menu. */
+.earlier { max-width: 20rem }
+.earlier p { margin: 0; padding: 0.25rem 0.55rem; font-size: 0.8rem; font-weight: 600 }
+.earlier button { display: grid; gap: 0; padding-block: 0.25rem; white-space: normal; overflow-wrap: anywhere }
+
 /* A setting is a label, a slider and a field, in a row. */
 .settings { display: grid; gap: 0.45rem }
 .setting { display: grid; grid-template-columns: 4.4rem minmax(0, 1fr) 6.4rem; align-items: center; gap: 0.5rem; font-size: 0.9rem }

@@ -1,10 +1,13 @@
-// Brings whole recipes and plans onto the bench, and saves them to files. Each can be undone.
+// Brings whole recipes and plans onto the bench, and saves them to files. Each can be undone, and
+// any work that it replaces is kept.
 import browser
 import json
 import widgets/toasts
+import ../rules/examples
 import ../rules/plan { Plan }
 import ../rules/recipe { Recipe }
 import ./bench
+import ./earlier
 import ./steps
 
 // The fullest plan takes about a tenth of this.
@@ -12,11 +15,14 @@ const largest_file = 100_000
 
 // The batches stay, since they're the roaster's own.
 pub fn load_example(recipe: Recipe) {
-  if recipe == bench.plan.recipe { return }
+  if recipe == bench.saved_plan.recipe { return }
+  if not examples.recipes.has(bench.saved_plan.recipe) { earlier.keep(bench.saved_plan) }
   steps.choose(none)
   steps.set_recipe(recipe)
   toasts.show("Loaded “{recipe.name}”. Undo brings the last recipe back.")
 }
+
+pub fn bring_back(plan: Plan) { replace_plan(plan, "Brought back") }
 
 pub fn download() {
   Files.download(File([json.encode(bench.plan)], "{bench.plan.recipe.name}.roast.json"))
@@ -31,7 +37,12 @@ pub action open(file: File) {
     return
   }
 
+  replace_plan(opened, "Opened")
+}
+
+fn replace_plan(next: Plan, verb: Str) {
+  if next != bench.saved_plan { earlier.keep(bench.saved_plan) }
   steps.choose(none)
-  bench.change(plan => plan = opened)
-  toasts.show("Opened “{opened.recipe.name}” and its batches.")
+  bench.change(plan => plan = next)
+  toasts.show("{verb} “{next.recipe.name}” and its batches.")
 }

@@ -1,6 +1,6 @@
 import json
 import random
-import test_tabs { BrowserTab, css, open_tab }
+import test_tabs { BrowserTab, css, open_tab, wait }
 import ../rules/examples { first_plan, recipes }
 import ../rules/plan { Plan }
 import ../rules/recipe { Recipe }
@@ -63,6 +63,31 @@ test "the ten newest plans that files replaced are kept, each once" {
   expect listed(tab) == lots([5, 12, 11, 10, 9, 8, 7, 6, 4, 3])
 }
 
+test "a plan is listed with when it was last replaced" {
+  tab = open_tab("/")
+  expect listed(tab) == []
+  for number in [1, 2, 1, 3] {
+    wait(10m)
+    open_file(tab, "{number}.json", lot(number))
+  }
+
+  tab.reload()
+  tab.click("Recipes")
+  expect tab.texts(css("[aria-label=Earlier] button")) == [
+    "Lot 1 Mar 1, 2027, 9:40 AM",
+    "Lot 2 Mar 1, 2027, 9:30 AM",
+    "House sample roast Mar 1, 2027, 9:10 AM",
+  ]
+}
+
+test "choosing the last of ten plans pushes that one off the list, and no other" {
+  tab = open_tab("/")
+  for number in 1..=11 { open_file(tab, "{number}.json", lot(number)) }
+  choose(tab, "Lot 1")
+  expect tab.value("Recipe name") == "Lot 1"
+  expect listed(tab) == lots([11, 10, 9, 8, 7, 6, 5, 4, 3, 2])
+}
+
 fn saved_plan(tab: BrowserTab) -> Plan {
   json.decode<Plan>(tab.stored(:local, "plan") else return first_plan)
 }
@@ -102,11 +127,9 @@ fn perform(tab: BrowserTab, deed: Deed, pick: Int, kept: [Plan]) -> Plan? {
   none
 }
 
-test "whatever two tabs load, open, edit or undo, both list the plans that were replaced" (
-  seed: u64,
-) {
+test "whatever two tabs load, open, edit or undo, both list the plans that were replaced" {
   set_time_limit(5m)
-  var chance = random.new(seed), kept = List<Plan>()
+  var chance = random.new(u64(each(0..4))), kept = List<Plan>()
   tabs = [open_tab("/"), open_tab("/")]
   for _ in 0..30 {
     (tab, deed) = (tabs[if chance.below(4) == 0 { 1 } else { 0 }], deeds[chance.below(deeds.size)])

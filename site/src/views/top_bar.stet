@@ -1,9 +1,11 @@
 import icons { Icon }
+import locale
 import uploads
 import widgets/menus
 import ../rules/examples
 import ../state/bench
 import ../state/commands
+import ../state/earlier
 import ../state/files
 import ./results { Verdict }
 
@@ -17,6 +19,7 @@ pub view TopBar() {
         for recipe in examples.recipes key recipe.name {
           <menus.MenuItem on.click={files.load_example(recipe)}>{recipe.name}</menus.MenuItem>
         }
+        if not earlier.kept.is_empty() { <Earlier/> }
       </menus.Menu>
       <uploads.FileButton
         class="ghost"
@@ -58,4 +61,17 @@ pub view TopBar() {
       </button>
     </div>
   </header>
+}
+
+view Earlier() {
+  <hr/>
+  <div class="earlier" role="group" aria-label="Earlier">
+    <p class="muted" aria-hidden="true">"Earlier"</p>
+    for i, kept in earlier.kept key i {
+      <menus.MenuItem on.click={files.bring_back(kept.plan)}>
+        <span class="kept-name">{kept.plan.recipe.name}</span>
+        <small class="muted">{locale.date_time(kept.replaced_at)}</small>
+      </menus.MenuItem>
+    }
+  </div>
 }

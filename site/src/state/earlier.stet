@@ -1,0 +1,13 @@
+// The plans that have been replaced, which the Recipes menu lists.
+import storage
+import ../rules/keeping { Kept, with_newest }
+import ../rules/plan { Plan }
+
+live saved = storage.slot("earlier", List<Kept>())
+
+pub live kept = @saved.value
+
+pub fn keep(plan: Plan) {
+  newest = Kept { plan, replaced_at: Clock.now() }
+  @saved.change(list => list = with_newest(list, newest))
+}
