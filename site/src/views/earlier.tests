@@ -88,6 +88,46 @@ test "choosing the last of ten plans pushes that one off the list, and no other"
   expect listed(tab) == lots([11, 10, 9, 8, 7, 6, 5, 4, 3, 2])
 }
 
+// Each of these replaces the plan in its own way.
+fn replace_by(tab: BrowserTab, deed: Deed) {
+  match deed {
+    :example => load(tab, "Too gentle")
+    :file => open_file(tab, "9.json", lot(9))
+    else => choose(tab, "House sample roast")
+  }
+}
+
+test "work that another tab saved is kept, even if this one never heard of it" {
+  tab = open_tab("/")
+  open_file(tab, "1.json", lot(1))
+  tab.store(:local, "plan", lot(2), is_heard: false)
+  replace_by(tab, each([Deed.example, :file, :kept]))
+  expect listed(tab) == ["Lot 2", "House sample roast"]
+}
+
+test "a plan that there's no room to keep isn't replaced" {
+  tab = open_tab("/")
+  open_file(tab, "1.json", lot(1))
+  tab.set_storage_full(true)
+  replace_by(tab, each([Deed.example, :file, :kept]))
+  expect tab.value("Recipe name") == "Lot 1"
+  expect tab.is_visible("There's no room in this browser to keep “Lot 1”, so it wasn't replaced.")
+
+  tab.set_storage_full(false)
+  load(tab, "By the clock")
+  tab.reload()
+  expect listed(tab) == ["Lot 1", "House sample roast"]
+}
+
+test "a browser that saves nothing still loads recipes, and lists them until a reload" {
+  tab = open_tab("/")
+  tab.set_storage_full(true)
+  enter(tab, "Recipe name", "Mine")
+  load(tab, "Too gentle")
+  open_file(tab, "1.json", lot(1))
+  expect tab.value("Recipe name") == "Lot 1" and listed(tab) == ["Too gentle", "Mine"]
+}
+
 fn saved_plan(tab: BrowserTab) -> Plan {
   json.decode<Plan>(tab.stored(:local, "plan") else return first_plan)
 }
