@@ -30,6 +30,12 @@ pub live longest = @roasts.map(roast => roast.duration()).max() else 0
 
 pub fn follow(id: BatchId) { @followed_id = id }
 
+// A tab that was frozen may not have heard of another's saves.
+pub fn catch_up() { @saved.read_again() }
+
+// This is false before the first change, and in a browser that allows the page no storage.
+pub fn is_stored() -> Bool { Storage.get(:local, "plan") is not none }
+
 // Shows the saved plan with a change, in place of any earlier preview.
 pub fn preview(make_change: fn(edit Plan)) {
   var next = @saved.value

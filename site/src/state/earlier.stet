@@ -7,7 +7,9 @@ live saved = storage.slot("earlier", List<Kept>())
 
 pub live kept = @saved.value
 
-pub fn keep(plan: Plan) {
+// Returns false if the browser wouldn't save the list.
+pub fn keep(plan: Plan) -> Bool {
   newest = Kept { plan, replaced_at: Clock.now() }
   @saved.change(list => list = with_newest(list, newest))
+  not @saved.has_failed
 }

@@ -15,8 +15,9 @@ const largest_file = 100_000
 
 // The batches stay, since they're the roaster's own.
 pub fn load_example(recipe: Recipe) {
+  bench.catch_up()
   if recipe == bench.saved_plan.recipe { return }
-  if not examples.recipes.has(bench.saved_plan.recipe) { earlier.keep(bench.saved_plan) }
+  if not examples.recipes.has(bench.saved_plan.recipe) and not keep_plan() { return }
   steps.choose(none)
   steps.set_recipe(recipe)
   toasts.show("Loaded “{recipe.name}”. Undo brings the last recipe back.")
@@ -41,8 +42,17 @@ pub action open(file: File) {
 }
 
 fn replace_plan(next: Plan, verb: Str) {
-  if next != bench.saved_plan { earlier.keep(bench.saved_plan) }
+  bench.catch_up()
+  if next != bench.saved_plan and not keep_plan() { return }
   steps.choose(none)
   bench.change(plan => plan = next)
   toasts.show("{verb} “{next.recipe.name}” and its batches.")
+}
+
+// Returns whether the plan may now be replaced. If none is stored, a reload would lose it anyway.
+fn keep_plan() -> Bool {
+  if earlier.keep(bench.saved_plan) or not bench.is_stored() { return true }
+  name = bench.saved_plan.recipe.name
+  toasts.show("There's no room in this browser to keep “{name}”, so it wasn't replaced.", kind: :error)
+  false
 }
