@@ -93,3 +93,48 @@ test "batches that are cut off can't be compared" {
   expect tab.texts(colors) == ["Light 71", "Light 71"]
   expect_verdict(tab, "warning", "The batches can't be compared: La Loma is cut off.")
 }
+
+fn add_heat_at_first_crack(tab: BrowserTab, level: Str) {
+  tab.click("Add heat")
+  tab.click("First crack")
+  for (field, text) in [("Delay", "0:00"), ("Level", level), ("Glide", "0:20")] {
+    enter(tab, field, text)
+  }
+}
+
+const titles = css(".finding h4")
+const links = css(".finding button")
+
+test "a keyframe that another overrides is reported, in the batches where that happens" {
+  tab = open_tab("/")
+  load(tab, "New recipe")
+  add_heat_at_first_crack(tab, "70")
+  add_heat_at_first_crack(tab, "40")
+  expect tab.texts(titles) == List.filled(3, Text("Step 1 is overridden"))
+  expect tab.texts(css(".finding li")) == List.filled(3, Text("Step 2: Heat to 70% at first crack"))
+  expect tab.texts(links)
+    == ["Show Alto Sol at 7:38", "Show La Loma at 9:21", "Show Río Claro at 11:54"]
+  expect tab.texts(colors) == ["Light 73", "Light 74", "Light 74"]
+  expect tab.count(css(".step .badge")) == 0
+
+  tab.click("Clock")
+  enter(tab, "Time", "9:21")
+  expect tab.texts(css("#findings-1 h4")) == ["Step 1 is overridden"]
+  expect tab.texts(titles).count(title => title.ends_with("overridden")) == 1
+  enter(tab, "Time", "9:20")
+  expect tab.is_visible(css("#findings-1 .clear"))
+}
+
+test "a keyframe that fires with the drop is reported, and one a second sooner isn't" {
+  tab = open_tab("/")
+  load(tab, "By the beans")
+  tab.click("Step 7: Drop at first crack + 1:40")
+  enter(tab, "Delay", "0:30")
+  expect tab.texts(titles) == List.filled(3, Text("Step 6 fires with the drop"))
+  expect tab.texts(links)
+    == ["Show Alto Sol at 6:37", "Show La Loma at 8:02", "Show Río Claro at 10:19"]
+  expect tab.count(css(".step .badge")) == 0
+
+  enter(tab, "Delay", "0:31")
+  expect tab.count(css(".finding.clear")) == 3
+}
