@@ -140,7 +140,19 @@ spec fn tells_burning(finding: Finding, roast: Roast) -> Bool {
     and finding.title == "Burns at {clock(finding.second)}"
 }
 
-// The beans crack, every step fires, in order, and the beans never stall or burn.
+// Whether a keyframe has its control to itself for a second or more, with the beans still in.
+spec fn takes_effect(roast: Roast, step: Int) -> Bool {
+  (keyframes, fired_at) = (roast.recipe.keyframes, roast.log.fired_at)
+  0 <= step < keyframes.size < fired_at.size
+    and fired_at[step] is some(second)
+    and second < roast.readings.size - 1
+    and every other in step + 1..keyframes.size {
+      keyframes[other].control != keyframes[step].control or fired_at[other] != second
+    }
+}
+
+// The beans crack, every step fires, in order, each keyframe takes effect, and the beans never
+// stall or burn.
 spec fn is_faultless(roast: Roast) -> Bool {
   log = roast.log
   log.first_crack is not none
@@ -148,6 +160,7 @@ spec fn is_faultless(roast: Roast) -> Bool {
     and (every step in 0..log.cues.size {
       every other in 0..step { not has_passed(log.fired_at, step, other) }
     })
+    and (every step in 0..roast.recipe.keyframes.size { takes_effect(roast, step) })
     and (every start in 0..log.temperatures.size { not is_slow(log.temperatures, start) })
     and roast.readings.all(reading => reading.darkness <= 95)
 }

@@ -74,7 +74,9 @@ pub fn Model.failing(self) -> Text? {
 }
 
 // Each finding's title, followed by the steps that it lists.
-pub fn Model.report(self) -> List<Text> { @unreached() + @jumps() + @stalls() + @burning() }
+pub fn Model.report(self) -> List<Text> {
+  @unreached() + @jumps() + @wasted() + @stalls() + @burning()
+}
 
 fn Model.step_name(self, step: Int) -> Text {
   change = @recipe.keyframes.get(step).map(it => "{it.control.label} to {it.level}%") else "Drop"
@@ -107,6 +109,25 @@ fn Model.jumps(self) -> List<Text> {
       time = minutes(@fires_at(other) else panic("a step that's passed fires"))
       suffix = if @cue(other) is :time(_) { "" } else { ", which comes at {time}" }
       lines.push(@step_name(other) + suffix)
+    }
+  }
+
+  lines
+}
+
+fn Model.wasted(self) -> List<Text> {
+  var lines = List<Text>()
+  for step, keyframe in @recipe.keyframes {
+    second = @fires_at(step) else continue
+    rivals = @steps().filter(
+      other => other > step
+        and @recipe.keyframes.get(other)?.control == keyframe.control
+        and @fires_at(other) == second
+    )
+    if @comes_at(@recipe.drop) == second {
+      lines.push("Step {step + 1} fires with the drop")
+    } else if rivals.max() is some(lowest) {
+      lines += ["Step {step + 1} is overridden", @step_name(lowest)]
     }
   }
 

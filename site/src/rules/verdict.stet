@@ -23,8 +23,9 @@ pub fn verdict(roasts: [Roast]) -> Verdict {
     :alone => roasts.size == 1
     :different(points) => roasts.size != 1 and points == color_spread(roasts) and points > 3
     :alike(points) => roasts.size != 1 and points == color_spread(roasts) and points <= 3
-    :incomparable(name, flaw) =>
-      roasts.size != 1 and color_spread(roasts) <= 3 and any i, roast in roasts {
+    :incomparable(name, flaw) => roasts.size != 1
+      and color_spread(roasts) <= 3
+      and any i, roast in roasts {
         roast.batch.name == name
           and is_first_flaw(roast, flaw)
           and every earlier in roasts[..i] { is_sound(earlier) }
@@ -32,7 +33,9 @@ pub fn verdict(roasts: [Roast]) -> Verdict {
   }
 
   // The harm to rule out is a match between batches that nobody could cup.
-  claim if result is :alike(_) { every roast in roasts { is_sound(roast) } }
+  claim if result is :alike(_) {
+    every roast in roasts { is_sound(roast) }
+  }
 
   if roasts.size == 1 { return :alone }
   spread = color_spread(roasts)

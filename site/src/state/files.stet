@@ -53,6 +53,9 @@ fn replace_plan(next: Plan, verb: Str) {
 fn keep_plan() -> Bool {
   if earlier.keep(bench.saved_plan) or not bench.is_stored() { return true }
   name = bench.saved_plan.recipe.name
-  toasts.show("There's no room in this browser to keep “{name}”, so it wasn't replaced.", kind: :error)
+  toasts.show(
+    "There's no room in this browser to keep “{name}”, so it wasn't replaced.",
+    kind: :error,
+  )
   false
 }
