@@ -150,8 +150,9 @@ test "the page reports what the model does, for any plan" (seed: u64, keyframes:
   expect_reports(draw_plan(seed, keyframes % 12, 1 + batches % 3))
 }
 
-test "a drawn plan whose batches look alike, though one never cracks, is reported" {
+test "drawn plans with alike batches that fail, and with a wasted keyframe, are reported" {
   expect_reports(draw_plan(19, 9, 2))
+  expect_reports(draw_plan(0, 1, 1))
 }
 
 test "the fullest plan is reported in full" {

@@ -1,5 +1,5 @@
-// Puts a roast's unreached milestones, out-of-order steps and stalls into words, and says if it
-// burns.
+// Puts a roast's unreached milestones, out-of-order steps, wasted keyframes and stalls into words,
+// and says if it burns.
 import ./color { darkest_drinkable }
 import ./cue { Second }
 import ./order { Jump, find_jumps, has_passed }
@@ -7,9 +7,10 @@ import ./recipe { Recipe }
 import ./roast { Roast }
 import ./stalls { Stall, find_stalls, is_slow }
 import ./unreached { Unreached, find_unreached, never_comes }
+import ./wasted { Wasted, find_wasted }
 import ./wording { clock, degrees }
 
-pub type Kind = unreached | out_of_order | stall | burnt
+pub type Kind = unreached | out_of_order | wasted | stall | burnt
 
 // `steps` are those that `detail` leads up to, and `second` is where to look on the timeline.
 pub data Finding { kind: Kind, title: Text, detail: Text, steps: List<Text>, second: Second }
@@ -18,12 +19,18 @@ pub fn findings(roast: Roast) -> List<Finding> {
   // Each thing that was found has a finding that tells all of it, and there are no others.
   spec missed = find_unreached(roast.log)
   spec jumps = find_jumps(roast.log.fired_at)
+  spec wasted = find_wasted(roast.recipe.keyframes, roast.log.fired_at)
   spec stalls = find_stalls(roast.log.temperatures)
   spec burns = roast.readings.any(reading => reading.darkness > 95)
-  claim result.size == missed.size + jumps.size + stalls.size + if burns { 1 } else { 0 }
+  spec before_stalls = missed.size + jumps.size + wasted.size
+  claim result.size == before_stalls + stalls.size + if burns { 1 } else { 0 }
   claim every i, entry in missed { tells_unreached(result[i], roast, entry) }
   claim every i, jump in jumps { tells_jump(result[missed.size + i], roast, jump) }
-  claim every i, stall in stalls { tells_stall(result[missed.size + jumps.size + i], stall) }
+  claim every i, entry in wasted {
+    tells_wasted(result[missed.size + jumps.size + i], roast, entry)
+  }
+
+  claim every i, stall in stalls { tells_stall(result[before_stalls + i], stall) }
   claim if burns { tells_burning(result[result.size - 1], roast) }
 
   // The harms to rule out are a change that silently never happens, and a false all-clear.
@@ -37,6 +44,8 @@ pub fn findings(roast: Roast) -> List<Finding> {
 
   find_unreached(roast.log).map(entry => describe_unreached(roast, entry))
     + find_jumps(roast.log.fired_at).map(jump => describe_jump(roast, jump))
+    + find_wasted(roast.recipe.keyframes, roast.log.fired_at)
+      .map(entry => describe_wasted(roast, entry))
     + find_stalls(roast.log.temperatures).map(stall => describe_stall(roast, stall))
     + describe_burning(roast)
 }
@@ -73,6 +82,29 @@ fn describe_jump(roast: Roast, jump: Jump) -> Finding {
   }
 }
 
+fn describe_wasted(roast: Roast, entry: Wasted) -> Finding {
+  claim tells_wasted(result, roast, entry)
+
+  second = firing_time(roast, entry.step)
+  firing = "{wording.step(roast.recipe, entry.step)} fires at {clock(second)}"
+  match entry.cause {
+    :with_drop => Finding {
+      kind: :wasted,
+      title: "Step {entry.step + 1} fires with the drop",
+      detail: "{firing}, just as the beans come out.",
+      steps: [],
+      second,
+    }
+    :overridden(by) => Finding {
+      kind: :wasted,
+      title: "Step {entry.step + 1} is overridden",
+      detail: "{firing}, and gives way in that second to:",
+      steps: [numbered(roast, by)],
+      second,
+    }
+  }
+}
+
 fn describe_stall(roast: Roast, stall: Stall) -> Finding {
   (first, last) = (roast.at(stall.start).beans, roast.at(stall.end).beans)
   Finding {
@@ -95,7 +127,7 @@ fn numbered(roast: Roast, step: Size) -> Text {
 }
 
 fn firing_time(roast: Roast, step: Size) -> Second {
-  roast.fired_at(step) else panic("a step that's out of order has fired")
+  roast.fired_at(step) else panic("a step that's out of order or wasted has fired")
 }
 
 // The rest of this file says what a finding has to tell, for the claims of `findings`.
@@ -126,6 +158,17 @@ spec fn tells_jump(finding: Finding, roast: Roast, jump: Jump) -> Bool {
     and roast.log.fired_at[jump.step] == finding.second
     and finding.title == "Step {jump.step + 1} fires out of order"
     and lists(finding, roast.recipe, jump.passed)
+}
+
+spec fn tells_wasted(finding: Finding, roast: Roast, entry: Wasted) -> Bool {
+  finding.kind == :wasted
+    and roast.log.fired_at[entry.step] == finding.second
+    and match entry.cause {
+      :with_drop =>
+        finding.title == "Step {entry.step + 1} fires with the drop" and finding.steps.is_empty()
+      :overridden(by) => finding.title == "Step {entry.step + 1} is overridden"
+        and lists(finding, roast.recipe, [by])
+    }
 }
 
 spec fn tells_stall(finding: Finding, stall: Stall) -> Bool {

@@ -85,3 +85,40 @@ test "beans that stall twice have a finding for each time" {
     "The beans only go from 165.7 °C to 163.6 °C, and may taste baked.",
   ]
 }
+
+test "each wasted keyframe has one finding, after those out of order" {
+  recipe = recipe_of(
+    [
+      (:time(500), :air, 10),
+      (:time(60), :heat, 20),
+      (:time(60), :heat, 30),
+      (:time(60), :air, 40),
+      (:time(60), :heat, 80),
+      (:time(500), :air, 50),
+    ],
+    :time(500),
+  )
+  found = findings(Roast(recipe, light))
+  expect found[..4].all(finding => finding.kind == :out_of_order)
+  expect found[4..].flat_map(lines) == [
+    "Step 1 fires with the drop",
+    "Air to 10% at 8:20 fires at 8:20, just as the beans come out.",
+    "Step 2 is overridden",
+    "Heat to 20% at 1:00 fires at 1:00, and gives way in that second to:",
+    "Step 5: Heat to 80% at 1:00",
+    "Step 3 is overridden",
+    "Heat to 30% at 1:00 fires at 1:00, and gives way in that second to:",
+    "Step 5: Heat to 80% at 1:00",
+    "Step 6 fires with the drop",
+    "Air to 50% at 8:20 fires at 8:20, just as the beans come out.",
+  ]
+}
+
+test "keyframes that never fire aren't wasted, and a cutoff isn't a drop" {
+  recipe = recipe_of(
+    [(:time(0), :heat, 0), (:time(1200), :air, 9), (:crack(0), :air, 1), (:crack(0), :air, 2)],
+    :crack(0),
+  )
+  expect findings(Roast(recipe, light)).map(finding => finding.kind)
+    == [:unreached, :unreached, :stall]
+}

@@ -38,6 +38,7 @@ view BatchFindings(roast: Roast) {
         match finding.kind {
           :unreached => <Icon name={icons.hourglass}/>
           :out_of_order => <Icon name={icons.shuffle}/>
+          :wasted => <Icon name={icons.circle_slash}/>
           :burnt => <Icon name={icons.flame}/>
           :stall => <Icon name={icons.trending_down}/>
         }
