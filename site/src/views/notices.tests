@@ -1,6 +1,7 @@
 import json
 import test_tabs { BrowserTab, css, open_blank_tab, open_tab }
 import ../rules/examples { first_plan }
+import ./actions { enter, load }
 
 with test_tabs
 
@@ -30,4 +31,72 @@ test "a saved plan that can't be read is offered as a file, even after an edit" 
 test "a first visit has no notice, and nor does a plan that can be read" {
   expect open_tab("/", browser: "new").count(notice) == 0
   expect open_with("plan", json.encode(first_plan)).count(notice) == 0
+}
+
+// These are empty, cut short, not JSON, of another shape, and out of range.
+fn damaged_texts() -> List<Text> {
+  [
+    "",
+    broken,
+    " Río\r\n\t🫘 <b>\n",
+    `{"version":2}`,
+    json.encode(first_plan).replace("420", "9000"),
+  ]
+}
+
+// This saves over both the plan and the list of earlier ones.
+fn save_over(tab: BrowserTab) {
+  enter(tab, "Recipe name", "Mine")
+  load(tab, "Too gentle")
+}
+
+test "whatever can't be read, and whenever it comes, every tab offers it until it's dismissed" {
+  (key, text, is_open) = (each("plan", "earlier"), each(damaged_texts()), each(false, true))
+  tab = if is_open { open_tab("/") } else { open_with(key, text) }
+  if is_open { tab.store(:local, key, text) }
+  expect offered(tab) == text.bytes
+
+  other = open_tab("/")
+  save_over(other)
+  tab.reload()
+  expect offered(tab) == text.bytes and offered(other) == text.bytes
+
+  tab.click("Dismiss this notice")
+  expect tab.count(notice) == 0 and other.count(notice) == 0
+  tab.reload()
+  expect tab.count(notice) == 0
+}
+
+test "a notice that's dismissed stays away, unless the damage comes again" {
+  key = each("plan", "earlier")
+  tab = open_with(key, broken)
+  tab.click("Dismiss this notice")
+  tab.reload()
+  expect tab.count(notice) == 0 and tab.stored(:local, key) == broken
+
+  save_over(tab)
+  tab.store(:local, key, broken)
+  expect offered(tab) == broken.bytes
+}
+
+test "more damage doesn't take the place of a text that's still on offer" {
+  tab = open_with("plan", broken)
+  tab.store(:local, "plan", "second")
+  save_over(tab)
+  for text in [broken, "second"] {
+    tab.click(css(".unread:first-of-type button", text: "Download the saved text"))
+    expect tab.downloads().last()?.text() == text
+    tab.click(css(".unread:first-of-type [aria-label='Dismiss this notice']"))
+  }
+
+  expect tab.count(notice) == 0
+}
+
+test "the text is offered even if the browser has no room to copy it" {
+  tab = open_blank_tab()
+  tab.store(:local, "plan", broken)
+  tab.set_storage_full(true)
+  tab.visit("/")
+  tab.click("Add heat")
+  expect offered(tab) == broken.bytes
 }
