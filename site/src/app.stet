@@ -2,6 +2,7 @@ import widgets/toasts
 import widgets/tooltips
 import ./state/commands
 import ./views/help { Help }
+import ./views/notices { Notices }
 import ./views/recipe_panel { RecipePanel }
 import ./views/results { Results }
 import ./views/timeline { Timeline }
@@ -11,6 +12,7 @@ import ./views/trays { Trays }
 view Page() {
   <div class="app" on.keydown={commands.press(event)}>
     <TopBar/>
+    <Notices/>
     <main>
       <Trays/>
       <Timeline/>

@@ -29,6 +29,9 @@ body { font-variant-numeric: tabular-nums }
 .top h1 { display: flex; align-items: center; gap: 0.5rem; margin: 0; font-size: 1.35rem }
 .top h1 svg { color: var(--primary-text) }
 
+.unread { margin-block: 0 0.85rem }
+.unread p { margin: 0 }
+
 .panel { padding: 0.9rem 1rem; border: 1px solid var(--line); border-radius: 12px; background: var(--panel) }
 .panel h2 { margin: 0; font-size: 1.1rem }
 

@@ -66,11 +66,10 @@ spec fn is_overridden(keyframes: [Keyframe], fired_at: [Int?], step: Int) -> Boo
 spec fn has_cause(keyframes: [Keyframe], fired_at: [Int?], entry: Wasted) -> Bool {
   match entry.cause {
     :with_drop => is_with_drop(keyframes, fired_at, entry.step)
-    :overridden(by) =>
-      not is_with_drop(keyframes, fired_at, entry.step)
-        and overrides(keyframes, fired_at, by, entry.step)
-        and every other in by + 1..keyframes.size {
-          not overrides(keyframes, fired_at, other, entry.step)
-        }
+    :overridden(by) => not is_with_drop(keyframes, fired_at, entry.step)
+      and overrides(keyframes, fired_at, by, entry.step)
+      and every other in by + 1..keyframes.size {
+        not overrides(keyframes, fired_at, other, entry.step)
+      }
   }
 }

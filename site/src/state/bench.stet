@@ -19,6 +19,7 @@ live saved = storage.slot("plan", first_plan, on.outside_change: forget_history(
 live is_adjusted = @before_step is some(before) and before != @saved.value
 
 pub live saved_plan = @saved.value
+pub live is_unreadable = @saved.is_unreadable
 pub live plan = @draft else @saved_plan
 pub live can_undo = @is_adjusted or @history.can_undo()
 pub live can_redo = not @is_adjusted and @history.can_redo()

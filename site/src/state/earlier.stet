@@ -6,6 +6,7 @@ import ../rules/plan { Plan }
 live saved = storage.slot("earlier", List<Kept>())
 
 pub live kept = @saved.value
+pub live is_unreadable = @saved.is_unreadable
 
 // Returns false if the browser wouldn't save the list.
 pub fn keep(plan: Plan) -> Bool {

@@ -7,6 +7,7 @@ import ../rules/examples
 import ../rules/plan { Plan }
 import ../rules/recipe { Recipe }
 import ./bench
+import ./damage
 import ./earlier
 import ./steps
 
@@ -15,7 +16,7 @@ const largest_file = 100_000
 
 // The batches stay, since they're the roaster's own.
 pub fn load_example(recipe: Recipe) {
-  bench.catch_up()
+  catch_up()
   if recipe == bench.saved_plan.recipe { return }
   if not examples.recipes.has(bench.saved_plan.recipe) and not keep_plan() { return }
   steps.choose(none)
@@ -42,11 +43,17 @@ pub action open(file: File) {
 }
 
 fn replace_plan(next: Plan, verb: Str) {
-  bench.catch_up()
+  catch_up()
   if next != bench.saved_plan and not keep_plan() { return }
   steps.choose(none)
   bench.change(plan => plan = next)
   toasts.show("{verb} “{next.recipe.name}” and its batches.")
+}
+
+// What's about to be replaced may be a save that this tab hasn't heard of, or can't read.
+fn catch_up() {
+  bench.catch_up()
+  damage.check()
 }
 
 // Returns whether the plan may now be replaced. If none is stored, a reload would lose it anyway.

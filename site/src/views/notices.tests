@@ -33,6 +33,17 @@ test "a first visit has no notice, and nor does a plan that can be read" {
   expect open_with("plan", json.encode(first_plan)).count(notice) == 0
 }
 
+test "a plan that was saved before there were earlier ones still opens" {
+  tab = open_with(
+    "plan",
+    `{"recipe":{"name":"Harvest 26","preheat":210,"heat":90,"air":30,"keyframes":[{"id":0,"cue":`
+      + `{"time":120},"control":"air","level":45,"glide":30}],"drop":{"crack":100}},"batches":`
+      + `[{"id":2,"name":"Río Claro","grams":420,"moisture":125}]}`,
+  )
+  expect tab.value("Recipe name") == "Harvest 26" and tab.count(notice) == 0
+  expect tab.is_visible("Step 1: Air to 45% at 2:00") and tab.texts(css(".follow")) == ["Río Claro"]
+}
+
 // These are empty, cut short, not JSON, of another shape, and out of range.
 fn damaged_texts() -> List<Text> {
   [
@@ -51,6 +62,7 @@ fn save_over(tab: BrowserTab) {
 }
 
 test "whatever can't be read, and whenever it comes, every tab offers it until it's dismissed" {
+  set_time_limit(120s)
   (key, text, is_open) = (each("plan", "earlier"), each(damaged_texts()), each(false, true))
   tab = if is_open { open_tab("/") } else { open_with(key, text) }
   if is_open { tab.store(:local, key, text) }
@@ -99,4 +111,25 @@ test "the text is offered even if the browser has no room to copy it" {
   tab.visit("/")
   tab.click("Add heat")
   expect offered(tab) == broken.bytes
+}
+
+test "damage that the tab never heard of is offered when a recipe is loaded over it" {
+  tab = open_tab("/")
+  enter(tab, "Recipe name", "Mine")
+  tab.store(:local, each("plan", "earlier"), broken, is_heard: false)
+  load(tab, "Too gentle")
+  expect offered(tab) == broken.bytes
+}
+
+test "the notice fits a phone" {
+  tab = open_with("plan", broken)
+  tab.resize(320, 600)
+  expect not tab.overflows_horizontally(css("html")) and not tab.overflows_horizontally(notice)
+}
+
+test "the keys still work once the notice has gone" {
+  tab = open_with("plan", broken)
+  tab.press_in("Dismiss this notice", "enter")
+  tab.press("h")
+  expect tab.count(notice) == 0 and tab.count(css(".lane .handle")) == 7
 }

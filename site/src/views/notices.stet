@@ -1,0 +1,17 @@
+// Says what was saved but couldn't be read, and offers its text.
+import icons { Icon }
+import ../state/damage
+
+pub view Notices() {
+  for i, notice in damage.notices key i {
+    <div class="unread alert warning row" role="alert">
+      <p>{notice.slot.complaint}</p>
+      <button class="end" on.click={damage.download(notice)}>
+        <Icon name={icons.download}/>"Download the saved text"
+      </button>
+      <button class="ghost" aria-label="Dismiss this notice" on.click={damage.dismiss(notice)}>
+        "Dismiss"
+      </button>
+    </div>
+  }
+}
