@@ -1,9 +1,10 @@
 import json
 import random
-import test_tabs { BrowserTab, css, open_tab, wait }
+import test_tabs { BrowserTab, css, open_tab, role, wait }
+import ../rules/batch { Batch }
 import ../rules/examples { first_plan, recipes }
 import ../rules/plan { Plan }
-import ../rules/recipe { Recipe }
+import ../rules/recipe { Keyframe, Recipe }
 import ./actions { enter, load, open_file }
 
 with test_tabs
@@ -86,6 +87,33 @@ test "choosing the last of ten plans pushes that one off the list, and no other"
   choose(tab, "Lot 1")
   expect tab.value("Recipe name") == "Lot 1"
   expect listed(tab) == lots([11, 10, 9, 8, 7, 6, 5, 4, 3, 2])
+}
+
+fn fullest(number: Int) -> Plan {
+  name = "{number.zero_pad(2)}{"W".repeat(38)}"
+  keyframes = List.filled_by(50, id => Keyframe { id, cue: :time(1200), control: :air, level: id })
+  Plan {
+    recipe: Recipe { ..first_plan.recipe, name, keyframes, drop: :time(1200) },
+    batches: List.filled_by(6, id => Batch { id, name, grams: 600, moisture: 150 }),
+  }
+}
+
+test "ten of the fullest plans are kept whole, and their menu fits a phone" {
+  set_time_limit(5m)
+  tab = open_tab("/")
+  for number in 1..=11 {
+    open_file(tab, "{number}.json", json.encode(fullest(number)))
+  }
+
+  tab.reload()
+  tab.resize(320, 600)
+  tab.click("Recipes")
+  menu = tab.bounding_box(role(:menu))
+  expect menu.x + menu.width <= 320.0 and menu.y + menu.height <= 600.0
+  expect not tab.overflows_horizontally(role(:menu))
+
+  tab.click(css(".kept-name", text: fullest(1).recipe.name))
+  expect saved_plan(tab) == fullest(1)
 }
 
 // Each of these replaces the plan in its own way.
