@@ -1,4 +1,5 @@
 import json { Json }
+import ./trims { Trims }
 
 pub type Name = Text
   where not it.is_blank() and it.char_count() <= 40, "Enter a name of 1 to 40 characters."
@@ -12,5 +13,12 @@ pub const most_batches = 6
 pub type BatchId = Int where 0 <= it < most_batches
 
 // A sample of green coffee. `moisture` is the water's share of its weight.
-pub data Batch { key id: BatchId, name: Name, grams: Grams, moisture: Permille }
+pub data Batch {
+  key id: BatchId,
+  name: Name,
+  grams: Grams,
+  moisture: Permille,
+  trims: Trims = Trims {},
+}
+
 pub Batch is Json

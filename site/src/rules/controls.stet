@@ -85,5 +85,5 @@ pub proof fn only_moves_on_cue(roast: Roast, control: Control, second: Int) {
       and due <= second <= due + keyframe.glide
   }
 
-  moves_in_a_glide(track(control, roast.recipe, roast.log, roast.readings), second)
+  moves_in_a_glide(track(control, roast.trimmed, roast.log, roast.readings), second)
 }

@@ -6,6 +6,7 @@ import ./dial { Dial }
 import ./drum { Darkness, Drum, crack_point }
 import ./recipe { Control, Keyframe, Percent, Recipe }
 import ./sequencer { Sequencer }
+import ./trims { is_trimmed }
 
 // How things stand in one second, once its keyframes have fired.
 pub data Reading {
@@ -20,14 +21,17 @@ pub fn Reading.level(self, control: Control) -> Percent {
   if control is :heat { @heat } else { @air }
 }
 
-// There's a reading for each second, from the charge to the drop, with both included.
+// There's a reading for each second, from the charge to the drop, with both included. `recipe` is
+// as it's written, and `trimmed` is what this batch gets.
 pub type Roast {
   pub readonly recipe: Recipe,
   pub readonly batch: Batch,
+  pub readonly trimmed: Recipe,
   pub readonly log: Sequencer,
   pub readonly readings: List<Reading>,
 }
   claim 1 <= @readings.size <= time_limit + 1
+  claim is_trimmed(@trimmed, @recipe, @batch.trims)
   // The sequencer followed this recipe, and heard the very temperatures that are drawn.
   claim @log.cues == @recipe.cues() and @log.crack_point == crack_point(@batch)
   claim @log.temperatures == @readings.map(reading => reading.beans)
@@ -36,25 +40,26 @@ pub type Roast {
     some(second) => second == @readings.size - 1
     none => @readings.size == time_limit + 1
   }
-  // The heat and the air follow just the keyframes that have fired.
-  claim track(:heat, @recipe, @log, @readings).follows()
-  claim track(:air, @recipe, @log, @readings).follows()
+  // The heat and the air follow just the keyframes that have fired, at their trimmed levels.
+  claim track(:heat, @trimmed, @log, @readings).follows()
+  claim track(:air, @trimmed, @log, @readings).follows()
 
 pub fn Roast.new(recipe: Recipe, batch: Batch) -> Roast {
   claim result.recipe == recipe and result.batch == batch
   claim never panics except [drum.hundredths]
 
-  var drum = Drum(batch, recipe.preheat)
-  var heat = Dial(recipe.heat), air = Dial(recipe.air)
+  trimmed = trims.trimmed(recipe, batch.trims)
+  var drum = Drum(batch, trimmed.preheat)
+  var heat = Dial(trimmed.heat), air = Dial(trimmed.air)
   var log = Sequencer(recipe.cues(), crack_point(batch))
   var readings = List<Reading>()
 
   while readings.size <= time_limit and log.fired_at[recipe.drop_step()] is none {
     // The heat has followed its keyframes so far, and its dial is set by the latest.
-    invariant track(:heat, recipe, log, readings).leads_to(heat)
+    invariant track(:heat, trimmed, log, readings).leads_to(heat)
 
     // The same goes for the air.
-    invariant track(:air, recipe, log, readings).leads_to(air)
+    invariant track(:air, trimmed, log, readings).leads_to(air)
 
     spec old_log = log
     spec old_heat = heat
@@ -63,8 +68,8 @@ pub fn Roast.new(recipe: Recipe, batch: Batch) -> Roast {
     now = readings.size
     beans = drum.bean_reading()
     steps = log.tick(beans)
-    turn(edit heat, :heat, recipe.keyframes, steps, now)
-    turn(edit air, :air, recipe.keyframes, steps, now)
+    turn(edit heat, :heat, trimmed.keyframes, steps, now)
+    turn(edit air, :air, trimmed.keyframes, steps, now)
 
     reading = Reading {
       beans,
@@ -75,12 +80,12 @@ pub fn Roast.new(recipe: Recipe, batch: Batch) -> Roast {
     }
 
     drum.run(reading.heat, reading.air)
-    proof keeps_following(:heat, recipe, old_log, log, steps, readings, reading, old_heat, heat)
-    proof keeps_following(:air, recipe, old_log, log, steps, readings, reading, old_air, air)
+    proof keeps_following(:heat, trimmed, old_log, log, steps, readings, reading, old_heat, heat)
+    proof keeps_following(:air, trimmed, old_log, log, steps, readings, reading, old_air, air)
     readings.push(reading)
   }
 
-  Roast { recipe, batch, log, readings }
+  Roast { recipe, batch, trimmed, log, readings }
 }
 
 // Turns one control's dial by each of its keyframes among the steps that fire now.

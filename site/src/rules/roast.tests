@@ -36,17 +36,23 @@ test "the rate of rise is twice what the last half minute gained" {
   expect roast.rise(320) == roast.rise(300)
 }
 
+fn with_trim(roast: Roast, control: Control, level: Int) -> Int {
+  if control is :air or level == 0 { return level }
+  min(max(level + roast.batch.trims.heat, 0), 100)
+}
+
 // Works a control's level out afresh, from the keyframes that had fired by then.
 fn replayed_level(roast: Roast, control: Control, now: Int) -> Int {
   var changes = List<(Int, Int, Int)>()
   for step, keyframe in roast.recipe.keyframes {
     if keyframe.control == control and roast.fired_at(step) is some(second) and second <= now {
-      changes.push((second, keyframe.level, keyframe.glide))
+      changes.push((second, with_trim(roast, control, keyframe.level), keyframe.glide))
     }
   }
 
   changes.sort_by(change => change.0)
-  var level: Int = if control is :heat { roast.recipe.heat } else { roast.recipe.air }
+  var level =
+    with_trim(roast, control, if control is :heat { roast.recipe.heat } else { roast.recipe.air })
   for i, (start, target, glide) in changes {
     elapsed = (changes.get(i + 1)?.0 else now) - start
     level = if elapsed >= glide { target } else { level + (target - level) * elapsed / glide }
