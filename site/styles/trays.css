@@ -8,6 +8,8 @@
 .tray h2 { min-width: 0; padding-right: 1.4rem }
 .tray p { margin: 0; font-size: 0.85rem; line-height: 1.35; white-space: nowrap }
 .tray .temperature { font-size: 1.5rem; font-weight: 600; letter-spacing: -0.02em }
+.trims { display: flex; flex-wrap: wrap; justify-content: center; gap: 0.2rem; margin-top: 0.2rem }
+.trims .badge { padding-inline: 0.3rem; background: color-mix(in srgb, var(--batch) 10%, transparent); color: var(--batch) }
 
 /* The name's button covers the whole card. */
 .follow { position: static; display: block; max-width: 100%; overflow: hidden; background: none; color: var(--batch); font: inherit; text-overflow: ellipsis; white-space: nowrap }

@@ -8,12 +8,15 @@ pub table Unit | symbol: Str {
   grams        | "g"
   moisture     | "%"
   time         | "min"
+  drum_trim    | "°C"
+  heat_trim    | "pts"
 }
 
 pub fn Unit.write(self, amount: Int) -> Text {
   match self {
     :time => wording.clock(amount)
     :moisture => wording.tenths(amount)
+    :drum_trim | :heat_trim => wording.signed(amount)
     else => "{amount}"
   }
 }
@@ -36,9 +39,10 @@ fn read_time(text: Str) -> Int? {
   (try whole.checked_mul(60)).checked_add(extra)
 }
 
-// Takes a point or a comma, and rounds to the nearest of the `parts` that make one.
+// Takes a point or a comma, and either minus sign. It rounds to the nearest of the `parts` that
+// make one.
 fn read_decimal(text: Str, parts: Int) -> Int? {
-  number = try text.replace(",", ".").to_float()
+  number = try text.replace(",", ".").replace("−", "-").to_float()
   (number * F64(parts)).round().to_int()
 }
 
@@ -50,6 +54,8 @@ test "amounts are read as people type them" {
   expect ["5:30", " 5.5 min", ":45"].map(text => Unit.time.read(text))
     == [some(330), some(330), some(45)]
   expect Unit.moisture.read("10,5 %") == 105 and Unit.degrees.read("180°C") == 180
+  expect ["−20", "-20 °C", "+20", "20"].map(text => Unit.drum_trim.read(text))
+    == [some(-20), some(-20), some(20), some(20)]
 }
 
 test "nonsense isn't read" {

@@ -11,6 +11,10 @@ pub fn tenths(count: Int) -> Text {
   "{if count < 0 { "−" } else { "" }}{count.abs() / 10}.{count.abs() % 10}"
 }
 
+pub fn signed(amount: Int) -> Text {
+  if amount < 0 { "−{amount.abs()}" } else if amount > 0 { "+{amount}" } else { "0" }
+}
+
 pub fn milestone(cue: Cue) -> Text {
   match cue {
     :time(second) => clock(second)
@@ -29,4 +33,5 @@ pub fn step(recipe: Recipe, position: Size) -> Text {
 
 expect [0, 65, 1200].map(clock) == ["0:00", "1:05", "20:00"]
 expect degrees(149_99) == "149.9 °C" and tenths(-4) == "−0.4"
+expect [-20, 0, 5].map(signed) == ["−20", "0", "+5"]
 expect milestone(:crack(0)) == "first crack" and milestone(:crack(90)) == "first crack + 1:30"

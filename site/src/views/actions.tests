@@ -20,3 +20,18 @@ pub fn remove_batch(tab: BrowserTab, name: Str) {
   tab.click("Edit {name}")
   tab.click("Remove this batch")
 }
+
+pub fn trim(tab: BrowserTab, batch: Str, drum: Int, heat: Int) {
+  tab.click("Edit {batch}")
+  enter(tab, "Drum trim", "{drum}")
+  enter(tab, "Heat trim", "{heat}")
+  tab.press("escape")
+}
+
+// What each batch's card says of its trims.
+pub fn shown_trims(tab: BrowserTab) -> List<Text> {
+  List.filled_by(
+    tab.count(css(".tray")),
+    i => tab.texts(css(".tray:nth-of-type({i + 1}) .trims .badge")).join(", "),
+  )
+}

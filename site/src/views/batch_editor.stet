@@ -47,6 +47,23 @@ pub view BatchEditor(batch: Batch) {
         unit={:moisture}
         on.adjust={adjust(it => it.moisture = value)}
       />
+      <Setting
+        label="Drum trim"
+        amount={batch.trims.drum}
+        least={-40}
+        most={40}
+        step={5}
+        unit={:drum_trim}
+        on.adjust={adjust(it => it.trims.drum = value)}
+      />
+      <Setting
+        label="Heat trim"
+        amount={batch.trims.heat}
+        least={-30}
+        most={30}
+        unit={:heat_trim}
+        on.adjust={adjust(it => it.trims.heat = value)}
+      />
       <button
         class="ghost small"
         disabled={bench.roasts.size == 1}

@@ -5,24 +5,25 @@ import ../state/bench
 
 // A slider and a field for one number. The caller passes each value that `on.adjust` gives it to
 // bench.adjust, and this ends the step. A slider stops at `slides_to`, if few people need more.
+// The number has to be a multiple of `step`.
 pub view Setting(
   label: Str,
   amount: Int,
   most: Int,
   unit: Unit,
   least: Int = 0,
+  step: Int = 1,
   slides_to: Int? = none,
   on.adjust: Int,
 ) {
   fn enter(typed: Str) {
-    if unit.read(typed) is some(number) and least <= number <= most {
+    if unit.read(typed) is some(number) and least <= number <= most and number % step == 0 {
       on.adjust(number)
       bench.end_step()
     } else {
-      toasts.show(
-        "{label} has to be from {unit.write(least)} to {unit.write(most)} {unit.symbol}.",
-        kind: :warning,
-      )
+      range = "from {unit.write(least)} to {unit.write(most)} {unit.symbol}"
+      in_steps = if step == 1 { "" } else { ", in steps of {step}" }
+      toasts.show("{label} has to be {range}{in_steps}.", kind: :warning)
     }
   }
 
@@ -35,6 +36,7 @@ pub view Setting(
       aria-valuetext="{unit.write(amount)} {unit.symbol}"
       min={least}
       max={slides_to else most}
+      step={step}
       value={amount}
       on.input={on.adjust(value)}
       on.change={bench.end_step()}

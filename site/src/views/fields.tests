@@ -6,6 +6,8 @@ with test_tabs
 const limits: List<(Text, Text, List<Text>)> = [
   ("Edit Alto Sol", "Weight", ["100", "99", "600", "601"]),
   ("Edit Alto Sol", "Moisture", ["7.0", "6.9", "15.0", "15.1"]),
+  ("Edit Alto Sol", "Drum trim", ["−40", "-45", "+40", "45"]),
+  ("Edit Alto Sol", "Heat trim", ["−30", "-31", "+30", "31"]),
   ("Charge", "Preheat", ["100", "99", "250", "251"]),
   ("Charge", "First heat", ["0", "-1", "100", "101"]),
   ("Charge", "First air", ["0", "-1", "100", "101"]),
@@ -41,6 +43,8 @@ const entries: List<(Text, Text, Text)> = [
   (edit_first_batch, "Batch name", "Lot 9"),
   (edit_first_batch, "Weight", "333"),
   (edit_first_batch, "Moisture", "12.1"),
+  (edit_first_batch, "Drum trim", "−15"),
+  (edit_first_batch, "Heat trim", "+7"),
   ("Charge", "Preheat", "205"),
   ("Charge", "First heat", "88"),
   ("Charge", "First air", "33"),
@@ -114,7 +118,7 @@ fn hold_at_end(tab: BrowserTab, slider: Str) {
 // A second tab knows only what's saved.
 fn expect_saved(tab: BrowserTab) {
   other = open_tab("/")
-  for part in [css(".sample"), css(".step .what"), css(".results tbody tr")] {
+  for part in [css(".sample"), css(".trims"), css(".step .what"), css(".results tbody tr")] {
     expect other.texts(part) == tab.texts(part)
   }
 

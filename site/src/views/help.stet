@@ -29,6 +29,10 @@ pub view Help(on.close) {
           "Half a minute or more in which the beans rise by under 2 °C a minute."
         </Term>
         <Term name="Out of order">"A step fires sooner than one that's listed above it."</Term>
+        <Term name="Trims">
+          "A batch's own corrections. Its drum trim is added to the charge temperature, and its heat "
+          "trim to every heat level but 0%."
+        </Term>
         <Term name="Color">
           "From 0 for green to 100 for black. Batches within 3 points match, unless one burns, "
           "never cracks or is cut off."

@@ -5,7 +5,8 @@ import ../rules/color { shade_name }
 import ../rules/findings { findings }
 import ../rules/phases { Phases }
 import ../rules/roast { Roast }
-import ../rules/wording { clock, degrees, tenths }
+import ../rules/trims { Trims, no_trims }
+import ../rules/wording { clock, degrees, signed, tenths }
 import ../state/bench
 import ../state/playback
 import ./batch_editor { BatchEditor, add_batch }
@@ -46,6 +47,7 @@ view Tray(roast: Roast) {
       />
       <Progress roast={roast}/>
     </div>
+    if @batch.trims != no_trims { <TrimBadges trims={@batch.trims}/> }
     <BatchEditor batch={@batch}/>
     <FindingsLink roast={roast}/>
   </article>
@@ -75,6 +77,13 @@ view Progress(roast: Roast) {
       second="Color {@reading.darkness}"
     />
   }
+}
+
+view TrimBadges(trims: Trims) {
+  <div class="trims" role="group" aria-label="Trims">
+    if trims.drum != 0 { <span class="badge">"Drum {signed(trims.drum)} °C"</span> }
+    if trims.heat != 0 { <span class="badge">"Heat {signed(trims.heat)} pts"</span> }
+  </div>
 }
 
 // These share a line, unless the card is narrow.
