@@ -41,6 +41,18 @@ pub fn with_keyframe(
   (recipe, id)
 }
 
+// The level for a new keyframe that holds a control where this batch has it in this second.
+pub fn holding_level(roast: Roast, control: Control, second: Second) -> Percent {
+  var (since, latest) = (0, if control is :heat { roast.recipe.heat } else { roast.recipe.air })
+  for step, keyframe in roast.recipe.keyframes {
+    if keyframe.control == control and roast.fired_at(step) is some(at) and since <= at <= second {
+      (since, latest) = (at, keyframe.level)
+    }
+  }
+
+  roast.batch.trims.recipe_level(control, roast.at(second).level(control), latest)
+}
+
 pub fn is_out_of_order(roast: Roast, step: Size) -> Bool {
   claim result == is_in_a_jump(roast.log.fired_at, step)
 

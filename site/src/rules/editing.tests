@@ -1,4 +1,5 @@
 import ./samples { light, recipe_of }
+import ./trims { Trims }
 
 fn ids(recipe: Recipe) -> List<Size> { recipe.keyframes.map(keyframe => keyframe.id) }
 
@@ -43,4 +44,13 @@ test "sorting puts the keyframes that never fire last, and keeps ties as they we
     :time(60),
   )
   expect ids(in_firing_order(Roast(recipe, light))) == [3, 1, 2, 0]
+}
+
+test "a keyframe that holds the heat has the recipe's level, even where a trim is held at a limit" {
+  recipe =
+    recipe_of([(:time(200), :heat, 20), (:time(100), :heat, 95), (:time(150), :air, 5)], :time(300))
+  roast = Roast(recipe, Batch { ..light, trims: Trims { heat: each(-30, 0, 30) } })
+  expect [99, 100, 150, 200, 900].map(second => Int(holding_level(roast, :heat, second)))
+    == [80, 95, 95, 20, 20]
+  expect holding_level(roast, :air, 149) == 30 and holding_level(roast, :air, 150) == 5
 }

@@ -16,6 +16,15 @@ pub fn Trims.level(self, control: Control, level: Percent) -> Percent {
   if control is :air or level == 0 { level } else { (level + @heat).clamp(0, 100) }
 }
 
+// The other way round: the recipe's level that brings a batch nearest to the one that's `wanted`.
+// At either end of the dial several do as well, and this takes the nearest to `usual`.
+pub fn Trims.recipe_level(self, control: Control, wanted: Percent, usual: Percent) -> Percent {
+  List
+      .filled_by(101, level => level)
+      .min_by(level => ((@level(control, level) - wanted).abs(), (level - usual).abs()))
+    else panic("there are levels to choose from")
+}
+
 // The recipe as it's run on a batch with these trims.
 pub fn trimmed(recipe: Recipe, trims: Trims) -> Recipe {
   claim is_trimmed(result, recipe, trims)

@@ -30,3 +30,20 @@ test "a batch roasts as it would with no trims, if they were written into the re
   plain = Roast(trimmed(recipe, batch.trims), Batch { ..batch, trims: no_trims })
   expect Roast(recipe, batch).readings == plain.readings
 }
+
+test "a level that a batch can have is traced back to the recipe's" (
+  trims: Trims,
+  control: Control,
+  level: Percent,
+  usual: Percent,
+) {
+  wanted = trims.level(control, level)
+  expect trims.level(control, trims.recipe_level(control, wanted, usual)) == wanted
+  expect trims.recipe_level(control, wanted, level) == level
+  expect no_trims.recipe_level(control, level, usual) == level
+}
+
+test "a level that a batch can't have gives the nearest that it can" {
+  expect [0, 10, 20].map(low => Int(Trims { heat: 30 }.recipe_level(:heat, low, low))) == [0, 0, 1]
+  expect Trims { heat: -30 }.recipe_level(:heat, 90, 90) == 100
+}

@@ -1,7 +1,7 @@
 // The step that's being edited, and the changes that can be made to the recipe's steps.
 import widgets/toasts
 import ../rules/cue { Cue, Second }
-import ../rules/editing { StepId, step_of, with_keyframe }
+import ../rules/editing { StepId, holding_level, step_of, with_keyframe }
 import ../rules/recipe { Control, Keyframe, Percent, Recipe, most_keyframes }
 import ../rules/retime { bean_cues, tied_to_beans }
 import ./bench
@@ -39,7 +39,7 @@ pub fn add(control: Control, second: Second, level: Percent) {
 }
 
 pub fn add_at_playhead(control: Control) {
-  add(control, playback.now, bench.followed.at(playback.now).level(control))
+  add(control, playback.now, holding_level(bench.followed, control, playback.now))
 }
 
 pub fn tie_to_beans() {

@@ -51,7 +51,7 @@ pub view Handle(id: StepId, step: Size, height: Int) {
     class.waiting={@is_waiting}
     aria-label="Move step {step + 1}"
     aria-pressed={steps.chosen == id}
-    data-tip="{wording.step(@roast.recipe, step)}{if @is_waiting { ", which never fires" } else { "" }}"
+    data-tip="{wording.step(@roast.trimmed, step)}{if @is_waiting { ", which never fires" } else { "" }}"
     style.left="{axis.across(place_of(@roast, step))}%"
     style.bottom="{height}%"
     on.pointerdown={dragging.begin(id, event)}

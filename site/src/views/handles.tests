@@ -1,4 +1,5 @@
 import test_tabs { BrowserTab, css, open_blank_tab, open_tab }
+import ./actions { trim }
 
 with test_tabs
 
@@ -208,4 +209,48 @@ test "once a drag is let go, what's shown is saved and the keys work, whatever w
   keyframes = tab.count(css(".lane .handle"))
   tab.press_in("Back to the start", "a")
   expect tab.count(css(".lane .handle")) == keyframes + 1
+}
+
+fn open_trimmed(heat: Int) -> BrowserTab {
+  tab = open_wide()
+  trim(tab, "La Loma", 0, heat)
+  tab
+}
+
+fn is_at_height(tab: BrowserTab, handle: Str, level: Int) -> Bool {
+  (tab.attribute(handle, "style") else "").contains("bottom: {level}%")
+}
+
+test "a handle is at its trimmed level, and a drag changes the recipe's by as much" {
+  // The trim takes step 2's 75% past the top of the lane.
+  tab = open_trimmed(30)
+  expect is_at_height(tab, "Move step 2", 100) and is_at_height(tab, "Move step 1", 45)
+  expect tab.attribute("Move step 2", "data-tip") == "Heat to 100% at 150 °C"
+
+  handle = tab.bounding_box("Move step 2")
+  lane = tab.bounding_box(css(".lane-heat"))
+  x = handle.x + handle.width / 2.0 - lane.x
+  tab.point_at(css(".lane-heat"), x, 0.0)
+  tab.pointer_down()
+  tab.point_at(css(".lane-heat"), x, lane.height * 0.2)
+  tab.pointer_up()
+  expect tab.is_visible("Step 2: Heat to 55% at 150 °C") and is_at_height(tab, "Move step 2", 85)
+}
+
+test "a keyframe that's added to a trimmed batch's lane isn't trimmed twice" {
+  tab = open_trimmed(-10)
+  tab.type("Playhead", "300")
+  before = tab.texts(css(".results tbody tr"))[1]
+  tab.click("Add heat")
+  expect tab.value("Level") == "75" and tab.texts(css(".results tbody tr"))[1] == before
+
+  // The lane's middle is between two pixels, so an untrimmed batch says what level is clicked.
+  tab.click("Alto Sol")
+  tab.double_click(css(".lane-heat"))
+  clicked = tab.value("Level").to_int() else panic("it's a number")
+  tab.press("ctrl+z")
+  tab.click("La Loma")
+  tab.double_click(css(".lane-heat"))
+  expect tab.value("Level") == "{clicked + 10}"
+  expect is_at_height(tab, css(".handle[aria-pressed=true]"), clicked)
 }

@@ -11,7 +11,8 @@ import ./symbols { ControlIcon }
 pub view Lane(control: Control) {
   fn add_keyframe(event: PointerEvent) {
     if event.x < 0.0 { return }  // The label hangs outside the lane.
-    level = (100.0 - event.y / max(event.height, 1.0) * 100.0).round().to_int_clamped(0, 100)
+    height = (100.0 - event.y / max(event.height, 1.0) * 100.0).round().to_int_clamped(0, 100)
+    level = bench.followed.batch.trims.recipe_level(control, height, height)
     steps.add(control, min(axis.seconds_in(event.x, event.width), bench.longest), level)
   }
 
@@ -36,7 +37,7 @@ pub view Lane(control: Control) {
         />
       }
     </Plot>
-    for step, keyframe in bench.plan.recipe.keyframes {
+    for step, keyframe in bench.followed.trimmed.keyframes {
       if keyframe.control == control {
         <Handle id={:keyframe(keyframe.id)} step={step} height={keyframe.level}/>
       }
