@@ -1,6 +1,7 @@
 import json { Json }
 import ./batch { Batch, BatchId, most_batches }
 import ./recipe { Recipe, most_keyframes }
+import ./trims { no_trims }
 
 // All that the roaster has entered: one recipe, and the batches to preview it on.
 pub data Plan { recipe: Recipe, batches: List<Batch> }
@@ -28,6 +29,13 @@ pub fn Plan.add_batch(edit self) -> BatchId? {
 
 pub fn Plan.change_batch(edit self, id: BatchId, change: fn(edit Batch)) {
   if edit @batches.first_where(batch => batch.id == id) is some(batch) { change(edit batch) }
+}
+
+pub fn Plan.without_trims(self) -> Plan {
+  claim result.recipe == @recipe and result.batches.size == @batches.size
+  claim every i, batch in @batches { result.batches[i] == Batch { ..batch, trims: no_trims } }
+
+  Plan { ..self, batches: @batches.map(batch => Batch { ..batch, trims: no_trims }) }
 }
 
 // The last batch stays, since there would be nothing to preview without it.

@@ -14,13 +14,17 @@ import ./steps
 // The fullest plan takes about a tenth of this.
 const largest_file = 100_000
 
-// The batches stay, since they're the roaster's own.
+// The batches stay, since they're the roaster's own. Their trims were for the last recipe, and go.
 pub fn load_example(recipe: Recipe) {
   catch_up()
-  if recipe == bench.saved_plan.recipe { return }
-  if not examples.recipes.has(bench.saved_plan.recipe) and not keep_plan() { return }
+  untrimmed = bench.saved_plan.without_trims()
+  next = Plan { ..untrimmed, recipe }
+  if next == bench.saved_plan { return }
+
+  is_own_work = untrimmed != bench.saved_plan or not examples.recipes.has(untrimmed.recipe)
+  if is_own_work and not keep_plan() { return }
   steps.choose(none)
-  steps.set_recipe(recipe)
+  bench.change(plan => plan = next)
   toasts.show("Loaded “{recipe.name}”. Undo brings the last recipe back.")
 }
 

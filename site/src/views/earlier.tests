@@ -5,7 +5,8 @@ import ../rules/batch { Batch }
 import ../rules/examples { first_plan, recipes }
 import ../rules/plan { Plan }
 import ../rules/recipe { Keyframe, Recipe }
-import ./actions { enter, load, open_file }
+import ../rules/trims { Trims }
+import ./actions { enter, load, open_file, shown_trims, trim }
 
 with test_tabs
 
@@ -47,6 +48,20 @@ test "a recipe that an example replaces can be brought back after a reload" {
   tab.click("Undo")
   expect tab.value("Recipe name") == "By the clock" and tab.is_disabled("Undo")
   expect listed(tab) == ["By the clock", "Harvest 27"]
+}
+
+test "an example clears the trims, even of its own recipe, and the plan that had them is kept" {
+  tab = open_tab("/")
+  trim(tab, "Alto Sol", -20, 0)
+  load(tab, each("By the clock", "House sample roast"))
+  expect shown_trims(tab) == ["", "", ""] and listed(tab) == ["House sample roast"]
+
+  tab.click("Undo")
+  expect shown_trims(tab) == ["Drum −20 °C", "", ""]
+  tab.click("Redo")
+  tab.reload()
+  choose(tab, "House sample roast")
+  expect shown_trims(tab) == ["Drum −20 °C", "", ""]
 }
 
 test "the ten newest plans that files replaced are kept, each once" {
@@ -160,7 +175,7 @@ fn saved_plan(tab: BrowserTab) -> Plan {
   json.decode<Plan>(tab.stored(:local, "plan") else return first_plan)
 }
 
-type Deed = example | file | kept | rename | add_batch | undo | redo | reload
+type Deed = example | file | kept | rename | trim | add_batch | undo | redo | reload
 
 const deeds: List<Deed> = Deed.all + [:example, :file, :file, :file, :file, :kept]
 
@@ -169,9 +184,9 @@ fn perform(tab: BrowserTab, deed: Deed, pick: Int, kept: [Plan]) -> Plan? {
   match deed {
     :example => {
       recipe = recipes[pick % recipes.size]
-      expected = Plan { ..saved_plan(tab), recipe }
+      batches = saved_plan(tab).batches.map(batch => Batch { ..batch, trims: Trims {} })
       load(tab, recipe.name)
-      return expected
+      return Plan { recipe, batches }
     }
     :file => {
       open_file(tab, "{pick}.json", lot(pick))
@@ -183,6 +198,7 @@ fn perform(tab: BrowserTab, deed: Deed, pick: Int, kept: [Plan]) -> Plan? {
       return kept[pick % kept.size]
     }
     :rename => enter(tab, "Recipe name", "Mine {pick % 3}")
+    :trim => trim(tab, "La Loma", 0, 1 + pick % 2)
     :add_batch => if tab.is_visible("Add a batch") {
       tab.click("Add a batch")
       tab.press("escape")
@@ -204,7 +220,8 @@ test "whatever two tabs load, open, edit or undo, both list the plans that were 
     before = saved_plan(tab)
     if perform(tab, deed, chance.below(15), kept) is some(after) {
       expect saved_plan(tab) == after
-      if after != before and not (deed == :example and recipes.has(before.recipe)) {
+      is_example = recipes.has(before.recipe) and before.batches.all(it => it.trims == Trims {})
+      if after != before and not (deed == :example and is_example) {
         kept = [before] + kept.filter(plan => plan != before)
         kept.truncate(10)
       }
