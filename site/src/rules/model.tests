@@ -4,6 +4,7 @@ import ./batch { Batch }
 import ./cue { Cue }
 import ./recipe { Recipe }
 import ./roast { Roast }
+import ./trims { Trims }
 
 pub type Model { recipe: Recipe, batch: Batch, beans: List<Int>, colors: List<Int> }
 
@@ -71,6 +72,27 @@ pub fn Model.failing(self) -> Text? {
   if @comes_at(:crack(0)) is none { return "{@batch.name} never cracks" }
   if @is_cut_off() { return "{@batch.name} is cut off" }
   none
+}
+
+// The trims that Fit should give another batch, when this one is followed. The pairs are listed in
+// the order that ties go by, and the sort is stable.
+pub fn Model.fit(self, other: Batch) -> Trims? {
+  var clear = List<(Int, Trims)>()
+  for points in 0..=30 {
+    for degrees in 0..=40 by 5 {
+      for (heat, drum) in Set.of([(-points, -degrees), (-points, degrees), (points, -degrees), (points, degrees)]) {
+        trial = Model(@recipe, Batch { ..other, trims: Trims { drum, heat } })
+        if trial.report().is_empty() { clear.push((@distance_to(trial), trial.batch.trims)) }
+      }
+    }
+  }
+
+  clear.sorted_by(entry => entry.0).first()?.1
+}
+
+fn Model.distance_to(self, other: Model) -> Int {
+  [0, 1, 2].sum(phase => (@lengths()[phase] - other.lengths()[phase]).abs())
+    + 10 * (@final_color() - other.final_color()).abs()
 }
 
 // Each finding's title, followed by the steps that it lists.
