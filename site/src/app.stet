@@ -1,6 +1,7 @@
 import widgets/toasts
 import widgets/tooltips
 import ./state/commands
+import ./views/batch_tools { BatchTools }
 import ./views/help { Help }
 import ./views/notices { Notices }
 import ./views/recipe_panel { RecipePanel }
@@ -15,6 +16,7 @@ view Page() {
     <Notices/>
     <main>
       <Trays/>
+      <BatchTools/>
       <Timeline/>
       <RecipePanel/>
       <Results/>

@@ -36,7 +36,7 @@ body { font-variant-numeric: tabular-nums }
 .panel h2 { margin: 0; font-size: 1.1rem }
 
 /* These hold batches' names, which may be one long word, such as a lot code. */
-.hint, .firing-times, .findings, .verdict { overflow-wrap: anywhere }
+.hint, .firing-times, .findings, .verdict, .batch-tools { overflow-wrap: anywhere }
 
 .tools { --gap: 0.15rem }
 
@@ -61,7 +61,7 @@ body { font-variant-numeric: tabular-nums }
 @media (width >= 70rem) {
   .app > main { grid-template-columns: minmax(0, 1fr) 23rem }
   .app > main > * { grid-column: 1 }
-  .app > main > .recipe { position: sticky; top: 0.85rem; grid-area: 1 / 2 / 4; align-self: start; max-height: calc(100vh - 1.7rem); overflow-y: auto }
+  .app > main > .recipe { position: sticky; top: 0.85rem; grid-area: 1 / 2 / 5; align-self: start; max-height: calc(100vh - 1.7rem); overflow-y: auto }
 }
 
 .help { width: 52rem; max-width: calc(100vw - 2rem) }

@@ -11,7 +11,7 @@
 .ruler { height: 2rem; color: var(--muted-foreground) }
 .ruler span { position: absolute; translate: -50% 0 }
 
-.chart { height: clamp(13rem, 100vh - 39rem, 28rem); cursor: col-resize; touch-action: pan-y }
+.chart { height: clamp(13rem, 100vh - 43rem, 28rem); cursor: col-resize; touch-action: pan-y }
 .curve { stroke: var(--batch); stroke-width: 1.75 }
 .curve.followed { stroke-width: 3 }
 .bean-colors { opacity: 0.3 }

@@ -52,3 +52,9 @@
 @media (prefers-reduced-motion: reduce) {
   .bean, .burst { transition: none }
 }
+
+/* The row under the cards. */
+
+.batch-tools { --gap: 0.35rem 0.7rem }
+.fit { height: auto; max-width: 100%; white-space: normal }
+#fit-status { flex: 1 1 14rem; margin: 0; font-size: 0.9rem }

@@ -80,7 +80,12 @@ pub fn Model.fit(self, other: Batch) -> Trims? {
   var clear = List<(Int, Trims)>()
   for points in 0..=30 {
     for degrees in 0..=40 by 5 {
-      for (heat, drum) in Set.of([(-points, -degrees), (-points, degrees), (points, -degrees), (points, degrees)]) {
+      for (heat, drum) in Set.of([
+        (-points, -degrees),
+        (-points, degrees),
+        (points, -degrees),
+        (points, degrees),
+      ]) {
         trial = Model(@recipe, Batch { ..other, trims: Trims { drum, heat } })
         if trial.report().is_empty() { clear.push((@distance_to(trial), trial.batch.trims)) }
       }

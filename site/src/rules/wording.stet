@@ -15,6 +15,12 @@ pub fn signed(amount: Int) -> Text {
   if amount < 0 { "−{amount.abs()}" } else if amount > 0 { "+{amount}" } else { "0" }
 }
 
+// Joins names as a sentence does.
+pub fn listed(names: [Text]) -> Text {
+  if names.size < 2 { return names.join("") }
+  "{names[..names.size - 1].join(", ")} and {names[names.size - 1]}"
+}
+
 pub fn milestone(cue: Cue) -> Text {
   match cue {
     :time(second) => clock(second)
@@ -34,4 +40,5 @@ pub fn step(recipe: Recipe, position: Size) -> Text {
 expect [0, 65, 1200].map(clock) == ["0:00", "1:05", "20:00"]
 expect degrees(149_99) == "149.9 °C" and tenths(-4) == "−0.4"
 expect [-20, 0, 5].map(signed) == ["−20", "0", "+5"]
+expect listed(["A"]) == "A" and listed(["A", "B", "C"]) == "A, B and C"
 expect milestone(:crack(0)) == "first crack" and milestone(:crack(90)) == "first crack + 1:30"

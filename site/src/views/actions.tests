@@ -1,5 +1,5 @@
 // Things that a person does on the page, for the tests that share them.
-import test_tabs { BrowserTab, css }
+import test_tabs { BrowserTab, css, wait }
 
 pub fn load(tab: BrowserTab, recipe: Str) {
   tab.click("Recipes")
@@ -34,4 +34,9 @@ pub fn shown_trims(tab: BrowserTab) -> List<Text> {
     tab.count(css(".tray")),
     i => tab.texts(css(".tray:nth-of-type({i + 1}) .trims .badge")).join(", "),
   )
+}
+
+pub fn fit_to(tab: BrowserTab, batch: Str) {
+  tab.click("Fit the others to {batch}")
+  wait(100ms)
 }

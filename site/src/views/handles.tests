@@ -92,14 +92,22 @@ test "the keys move a keyframe, keep the focus on it, and delete it" {
   expect tab.count(css(".lane .handle")) == 5
 }
 
+// A click lands on a whole pixel, which may be a little above a lane's middle.
+fn level_at_middle(tab: BrowserTab, lane: Str) -> Int {
+  box = tab.bounding_box(css(lane))
+  down = (box.y + box.height / 2.0).floor() - box.y
+  (100.0 - 100.0 * down / box.height).round().to_int_clamped(50, 51)
+}
+
 test "a double click adds a keyframe in a lane, but not on another keyframe" {
   tab = open_wide()
   tab.double_click("Move step 2")
   expect tab.count(css(".lane .handle")) == 6
 
   // The middle of the lane is 7:00, when La Loma is at 188.2 °C.
+  level = level_at_middle(tab, ".lane-air")
   tab.double_click(css(".lane-air"))
-  expect tab.is_visible("Step 5: Air to 50% at 188 °C")
+  expect tab.is_visible("Step 5: Air to {level}% at 188 °C")
 }
 
 test "a drag that's straight up leaves the cue alone, and one that's level leaves the level" {
@@ -202,7 +210,10 @@ test "once a drag is let go, what's shown is saved and the keys work, whatever w
   set_time_limit(120s)
   tab = open_wide()
   if each(true, false) { lift_drop(tab) } else { lift_first_step(tab, 240, 70) }
-  tab.press_in(each("Alto Sol", "Add a batch", "Add heat", "Tie all to the clock", "Play"), "enter")
+  tab.press_in(
+    each("Alto Sol", "Add a batch", "Add heat", "Tie all to the clock", "Play", css(".fit")),
+    "enter",
+  )
   let_go_over_chart(tab)
   expect tab.texts(css(".step .what")) == open_tab("/").texts(css(".step .what"))
 
@@ -244,13 +255,16 @@ test "a keyframe that's added to a trimmed batch's lane isn't trimmed twice" {
   tab.click("Add heat")
   expect tab.value("Level") == "75" and tab.texts(css(".results tbody tr"))[1] == before
 
-  // The lane's middle is between two pixels, so an untrimmed batch says what level is clicked.
-  tab.click("Alto Sol")
-  tab.double_click(css(".lane-heat"))
-  clicked = tab.value("Level").to_int() else panic("it's a number")
-  tab.press("ctrl+z")
-  tab.click("La Loma")
+  clicked = level_at_middle(tab, ".lane-heat")
   tab.double_click(css(".lane-heat"))
   expect tab.value("Level") == "{clicked + 10}"
   expect is_at_height(tab, css(".handle[aria-pressed=true]"), clicked)
+}
+
+test "a finding that comes during a drag doesn't move the lanes on a phone" {
+  tab = open_tab("/")
+  tab.resize(390, 1400)
+  lane = tab.bounding_box(css(".lane-air"))
+  lift_first_step(tab, 420, 70)
+  expect tab.count(css("#findings-1 h4")) > 0 and tab.bounding_box(css(".lane-air")) == lane
 }

@@ -33,6 +33,10 @@ pub view Help(on.close) {
           "A batch's own corrections. Its drum trim is added to the charge temperature, and its heat "
           "trim to every heat level but 0%."
         </Term>
+        <Term name="Fit">
+          "Gives each other batch the trims that bring its phases and color closest to the followed "
+          "one's, with no findings. Fit again after an edit."
+        </Term>
         <Term name="Color">
           "From 0 for green to 100 for black. Batches within 3 points match, unless one burns, "
           "never cracks or is cut off."
