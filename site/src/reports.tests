@@ -11,6 +11,7 @@ import ./rules/plan { Plan }
 import ./rules/recipe { Keyframe, Recipe }
 import ./rules/roast { Roast }
 import ./rules/samples { heavy, light, recipe_of }
+import ./rules/trims { Trims }
 
 with test_tabs
 
@@ -23,7 +24,7 @@ fn open_with(plan: Plan) -> BrowserTab {
 
 // The cues are round numbers near those of real recipes, so that steps often share a milestone, and
 // fire in some batches but not in others.
-fn draw_plan(seed: u64, keyframe_count: Int, batch_count: Int) -> Plan {
+fn draw_plan(seed: u64, keyframe_count: Int, batch_count: Int, has_trims: Bool = false) -> Plan {
   var chance = random.new(seed)
   var keyframes = List<Keyframe>()
   for id in 0..keyframe_count {
@@ -43,6 +44,11 @@ fn draw_plan(seed: u64, keyframe_count: Int, batch_count: Int) -> Plan {
   }
 
   drop = draw_cue(edit chance, 2)
+  for edit batch in batches {
+    if not has_trims { break }
+    batch.trims = Trims { drum: 5 * chance.below(17) - 40, heat: chance.below(61) - 30 }
+  }
+
   Plan { recipe: Recipe { ..examples.first_plan.recipe, keyframes, drop }, batches }
 }
 
@@ -95,17 +101,25 @@ fn expect_ending(tab: BrowserTab, batch: Batch, model: Model) {
   expect stage.starts_with(ending) and stage.ends_with(minutes(lengths[3]))
 }
 
+fn range_of(numbers: [Int]) -> Int { numbers.sorted()[numbers.size - 1] - numbers.sorted()[0] }
+
 fn expect_verdict(tab: BrowserTab, models: [Model]) {
-  sorted_colors = models.map(model => model.final_color()).sorted()
+  colors = range_of(models.map(model => model.final_color()))
+  seconds = range_of(models.map(model => model.lengths()[3]))
+  shares = range_of(models.map(model => model.development_share()))
   failings = models.filter_map(model => model.failing())
-  spread = sorted_colors[sorted_colors.size - 1] - sorted_colors[0]
-  verb = if spread <= 3 { "match" } else { "differ" }
-  expected: Text = if sorted_colors.size == 1 {
+  expected: Text = if models.size == 1 {
     "Add a batch to compare this one with."
-  } else if spread <= 3 and failings.first() is some(failing) {
+  } else if colors > 3 {
+    "The batches differ, with final colors {colors} points apart."
+  } else if failings.first() is some(failing) {
     "The batches can't be compared: {failing}."
+  } else if seconds > 60 {
+    "The batches differ, with roast times {minutes(seconds)} apart."
+  } else if shares > 3 {
+    "The batches differ, with development shares {shares} points apart."
   } else {
-    "The batches {verb}, with final colors {spread.with_noun("point", "points")} apart."
+    "The batches match, with final colors {colors.with_noun("point", "points")} apart."
   }
 
   expect tab.texts(css(".results .verdict")) == [expected]
@@ -145,9 +159,14 @@ fn expect_steps(tab: BrowserTab, plan: Plan, models: [Model]) {
     == models.map(model => model.fires_at(drop).map(minutes) else "never")
 }
 
-test "the page reports what the model does, for any plan" (seed: u64, keyframes: u8, batches: u8) {
+test "the page reports what the model does, for any plan" (
+  seed: u64,
+  keyframes: u8,
+  batches: u8,
+  has_trims: Bool,
+) {
   set_time_limit(120s)
-  expect_reports(draw_plan(seed, keyframes % 12, 1 + batches % 3))
+  expect_reports(draw_plan(seed, keyframes % 12, 1 + batches % 3, has_trims))
 }
 
 test "drawn plans with alike batches that fail, and with a wasted keyframe, are reported" {
@@ -157,7 +176,7 @@ test "drawn plans with alike batches that fail, and with a wasted keyframe, are 
 
 test "the fullest plan is reported in full" {
   set_time_limit(120s)
-  expect_reports(draw_plan(1, 50, 6))
+  expect_reports(draw_plan(1, 50, 6, has_trims: each(false, true)))
 }
 
 test "each example is reported for the smallest batch and the largest" {

@@ -62,6 +62,12 @@ pub fn Model.lengths(self) -> List<Int> {
   [yellow, crack - yellow, @end() - crack, @end()]
 }
 
+// What's left of 100% once the share before first crack has been rounded, as the table does it.
+pub fn Model.development_share(self) -> Int {
+  crack = @comes_at(:crack(0)) else return 0
+  100 - (100.0 * F64(crack) / F64(@end())).round().to_int_clamped(0, 100)
+}
+
 pub fn Model.is_cut_off(self) -> Bool { @comes_at(@recipe.drop) is none }
 
 pub fn Model.final_color(self) -> Int { @colors[@end()] }

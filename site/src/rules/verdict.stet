@@ -2,8 +2,12 @@
 import ./batch { Name }
 import ./color { darkest_drinkable }
 import ./cue { moment }
-import ./outcome { are_alike, color_spread }
+import ./outcome { are_alike, color_spread, outcome }
 import ./roast { Roast }
+
+// Batches only match if their roast times, and their development percentages, are this close.
+const most_seconds_apart = 60
+const most_shares_apart = 3
 
 pub table Flaw | words: Str {
   burnt        | "burns"
@@ -17,12 +21,24 @@ pub type Verdict =
   | alike(spread: Int)
   | different(spread: Int)
   | incomparable(batch: Name, flaw: Flaw)
+  | different_times(seconds: Int)
+  | different_shares(points: Int)
 
 pub fn verdict(roasts: [Roast]) -> Verdict {
+  spec times = roasts.map(roast => roast.readings.size - 1)
+  spec shares = roasts.map(roast => outcome(roast).development.percent)
+  spec look_alike =
+    roasts.size != 1 and color_spread(roasts) <= 3 and roasts.all(it => is_sound(it))
   claim match result {
     :alone => roasts.size == 1
     :different(points) => roasts.size != 1 and points == color_spread(roasts) and points > 3
-    :alike(points) => roasts.size != 1 and points == color_spread(roasts) and points <= 3
+    :alike(points) => look_alike
+      and points == color_spread(roasts)
+      and are_within(times, 60)
+      and are_within(shares, 3)
+    :different_times(seconds) => look_alike and is_spread(times, seconds) and seconds > 60
+    :different_shares(points) =>
+      look_alike and are_within(times, 60) and is_spread(shares, points) and points > 3
     :incomparable(name, flaw) => roasts.size != 1
       and color_spread(roasts) <= 3
       and any i, roast in roasts {
@@ -44,8 +60,14 @@ pub fn verdict(roasts: [Roast]) -> Verdict {
     if flaw_of(roast) is some(flaw) { return :incomparable(roast.batch.name, flaw) }
   }
 
+  seconds = spread_of(roasts.map(roast => roast.duration()))
+  if seconds > most_seconds_apart { return :different_times(seconds) }
+  points = spread_of(roasts.map(roast => outcome(roast).development.percent))
+  if points > most_shares_apart { return :different_shares(points) }
   :alike(spread)
 }
+
+fn spread_of(numbers: [Int]) -> Int { (numbers.max() else 0) - (numbers.min() else 0) }
 
 fn flaw_of(roast: Roast) -> Flaw? {
   if roast.readings.any(reading => reading.darkness > darkest_drinkable) { return :burnt }
@@ -54,7 +76,17 @@ fn flaw_of(roast: Roast) -> Flaw? {
   none
 }
 
-// The rest of this file says what a sound roast is, for the claims of `verdict`.
+// The rest of this file says what a spread and a sound roast are, for the claims of `verdict`.
+
+spec fn are_within(numbers: [Int], most: Int) -> Bool {
+  every a in numbers {
+    every b in numbers { a - b <= most }
+  }
+}
+
+spec fn is_spread(numbers: [Int], spread: Int) -> Bool {
+  are_within(numbers, spread) and not are_within(numbers, spread - 1)
+}
 
 spec fn burns(roast: Roast) -> Bool { roast.readings.any(reading => reading.darkness > 95) }
 

@@ -37,9 +37,10 @@ pub view Help(on.close) {
           "Gives each other batch the trims that bring its phases and color closest to the followed "
           "one's, with no findings. Fit again after an edit."
         </Term>
-        <Term name="Color">
-          "From 0 for green to 100 for black. Batches within 3 points match, unless one burns, "
-          "never cracks or is cut off."
+        <Term name="Color">"From 0 for green to 100 for black."</Term>
+        <Term name="Match">
+          "Batches match if they're within 3 points of color, 1:00 of roast time and 3 points of "
+          "development share, unless one burns, never cracks or is cut off."
         </Term>
       </dl>
       <div class="stack">

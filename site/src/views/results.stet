@@ -31,13 +31,17 @@ pub view Verdict() {
   match verdict(bench.roasts) {
     :alone => <p class="verdict muted">"Add a batch to compare this one with."</p>
     :alike(spread) => <p class="verdict status success">"The batches match, {apart(spread)}."</p>
-    :different(spread) => <p class="verdict status warning">
-      "The batches differ, {apart(spread)}."
-    </p>
+    :different(spread) => <Differ how={apart(spread)}/>
+    :different_times(seconds) => <Differ how="with roast times {clock(seconds)} apart"/>
+    :different_shares(points) => <Differ how="with development shares {points} points apart"/>
     :incomparable(batch, flaw) => <p class="verdict status warning">
       "The batches can't be compared: {batch} {flaw.words}."
     </p>
   }
+}
+
+view Differ(how: Str) {
+  <p class="verdict status warning">"The batches differ, {how}."</p>
 }
 
 fn apart(spread: Int) -> Text {

@@ -1,5 +1,5 @@
 import test_tabs { BrowserTab, css, open_tab }
-import ./actions { enter, load, remove_batch }
+import ./actions { enter, load, remove_batch, trim }
 
 with test_tabs
 
@@ -12,8 +12,7 @@ test "the table gives each batch's phases, time, temperature and color" {
     "La Loma 4:02 42% 3:54 41% 1:40 17% 9:36 203.8 °C Light 72",
     "Río Claro 4:56 39% 6:08 48% 1:40 13% 12:44 201.5 °C Light 73",
   ]
-  expect tab.texts(css(".results .verdict"))
-    == ["The batches match, with final colors 1 point apart."]
+  expect tab.texts(css(".results .verdict")) == ["The batches differ, with roast times 4:47 apart."]
 }
 
 test "each batch has its own findings" {
@@ -58,8 +57,42 @@ test "a batch that never cracks can't be compared, but one that stalls can" {
 
   tab.click("Undo")
   remove_batch(tab, "Río Claro")
-  expect_verdict(tab, "success", "The batches match, with final colors 3 points apart.")
+  expect_verdict(tab, "warning", "The batches differ, with roast times 6:30 apart.")
   expect tab.count(css(".findings section:has(.finding-stall)")) == 2
+  tab.click("Edit Alto Sol")
+  enter(tab, "Weight", "300")
+  enter(tab, "Moisture", "11")
+  expect_verdict(tab, "success", "The batches match, with final colors 0 points apart.")
+  expect tab.count(css(".findings section:has(.finding-stall)")) == 2
+}
+
+fn weigh_alto_sol(tab: BrowserTab, grams: Str) {
+  tab.click("Edit Alto Sol")
+  enter(tab, "Weight", grams)
+  tab.press("escape")
+}
+
+fn is_match(tab: BrowserTab) -> Bool {
+  tab.has_text(css(".results .verdict.success"), "The batches match")
+}
+
+test "batches differ if their roast times are over a minute apart, or their shares over three" {
+  tab = open_tab("/")
+  load(tab, "By the beans")
+  remove_batch(tab, "Río Claro")
+  weigh_alto_sol(tab, "260")
+  expect_verdict(tab, "warning", "The batches differ, with roast times 1:01 apart.")
+  weigh_alto_sol(tab, "261")
+  expect is_match(tab)
+
+  weigh_alto_sol(tab, "220")
+  load(tab, "By the clock")
+  trim(tab, "Alto Sol", 0, -12)
+  shares = css(".results td:nth-child(4) small")
+  expect tab.texts(shares) == ["22%", "18%"]
+  expect_verdict(tab, "warning", "The batches differ, with development shares 4 points apart.")
+  trim(tab, "Alto Sol", -5, -11)
+  expect tab.texts(shares) == ["21%", "18%"] and is_match(tab)
 }
 
 fn open_new_recipe(heat: Str) -> BrowserTab {
