@@ -5,5 +5,6 @@
 @import "./styles/trays.css";
 @import "./styles/recipe.css";
 @import "./styles/results.css";
+@import "./styles/sheets.css";
 
 @palette { color: #b4501e; gray: warm }

@@ -78,6 +78,15 @@ fn expect_reports(plan: Plan) {
   expect_verdict(tab, models)
   expect tab.count(css(".chart .stall"))
     == models.flat_map(model => model.report()).count(line => line.starts_with("Stalls"))
+
+  tab.click("Roast sheets")
+  for i, batch in plan.batches { expect_sheet(tab, batch, models[i]) }
+}
+
+fn expect_sheet(tab: BrowserTab, batch: Batch, model: Model) {
+  expect tab.texts(css("#sheet-{batch.id} tbody tr")) == model.sheet()
+  expect tab.texts(css("#sheet-{batch.id} li"))
+    == model.report().filter(line => not line.contains(": "))
 }
 
 fn expect_findings(tab: BrowserTab, roast: Roast, report: List<Text>) {

@@ -47,6 +47,7 @@
 
 @container tray (width < 10.25rem) {
   .between { display: block; height: 0; overflow: hidden }
+  .trims .badge { padding-inline: 0.15rem; font-size: 0.75rem }
 }
 
 @media (prefers-reduced-motion: reduce) {
@@ -58,3 +59,8 @@
 .batch-tools { --gap: 0.35rem 0.7rem }
 .fit { height: auto; max-width: 100%; white-space: normal }
 #fit-status { flex: 1 1 14rem; margin: 0; font-size: 0.9rem }
+
+@media (width < 40rem) {
+  #fit-status { order: 1; flex-basis: 100% }
+  #fit-status:not(:has(span)) { position: absolute }
+}

@@ -106,6 +106,29 @@ fn Model.distance_to(self, other: Model) -> Int {
     + 10 * (@final_color() - other.final_color()).abs()
 }
 
+// The rows of the batch's sheet, found by going through the roast a second at a time.
+pub fn Model.sheet(self) -> List<Text> {
+  times = @steps().map(step => @fires_at(step))
+  var rows = List<Text>()
+  for second, beans in @beans {
+    for step in @steps() {
+      if times[step] == second {
+        rows.push("{@order(step)} {minutes(second)} {beans / 100}.{beans / 10 % 10} °C")
+      }
+    }
+  }
+
+  rows + @steps().filter(step => times[step] is none).map(step => "{@order(step)} Never fires –")
+}
+
+fn Model.order(self, step: Int) -> Text {
+  start = "{step + 1} {cue_name(@cue(step))}"
+  keyframe = @recipe.keyframes.get(step) else return "{start} Drop –"
+  trim = if keyframe.control is :heat and keyframe.level > 0 { @batch.trims.heat } else { 0 }
+  level = max(min(keyframe.level + trim, 100), 0)
+  "{start} {keyframe.control.label} to {level}% {minutes(keyframe.glide)}"
+}
+
 // Each finding's title, followed by the steps that it lists.
 pub fn Model.report(self) -> List<Text> {
   @unreached() + @jumps() + @wasted() + @stalls() + @burning()

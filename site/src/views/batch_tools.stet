@@ -4,7 +4,7 @@ import ../rules/wording { listed }
 import ../state/bench
 import ../state/fitting
 
-pub view BatchTools() {
+pub view BatchTools(on.sheets) {
   <div class="batch-tools row">
     <button
       class="fit"
@@ -16,6 +16,9 @@ pub view BatchTools() {
       <Icon name={icons.sliders_horizontal}/>"Fit the others to {bench.followed.batch.name}"
     </button>
     <p id="fit-status" role="status"><FitStatus/></p>
+    <button class="end" on.click={on.sheets()}>
+      <Icon name={icons.printer}/>"Roast sheets"
+    </button>
   </div>
 }
 

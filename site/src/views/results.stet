@@ -60,7 +60,7 @@ view Cell(row: Outcome, field: Str) {
   }
 }
 
-view Length(span: Span) {
+pub view Length(span: Span) {
   <span>"{clock(span.seconds)} "<small class="muted">"{span.percent}%"</small></span>
 }
 

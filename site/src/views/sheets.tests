@@ -1,0 +1,139 @@
+import json
+import test_tabs { BrowserTab, css, open_blank_tab, open_tab }
+import ../rules/examples { first_plan }
+import ./actions { enter, fit_to, load, trim }
+
+with test_tabs
+
+fn steps(tab: BrowserTab, batch: Int) -> List<Text> { tab.texts(css("#sheet-{batch} tbody tr")) }
+
+fn facts(tab: BrowserTab, batch: Int) -> List<Text> {
+  tab.texts(css("#sheet-{batch} :is(h3, dl > div, h4, li)"))
+}
+
+test "a sheet lists the steps as they fire in its batch, and how the roast turns out" {
+  tab = open_tab("/")
+  tab.click("Roast sheets")
+  expect tab.texts(css(".roast-sheet h3")) == ["Alto Sol", "La Loma", "Río Claro"]
+  expect tab.texts(css("#sheet-0 thead th")) == ["Step", "Cue", "Change", "Glide", "Time", "Beans"]
+  expect steps(tab, 0) == [
+    "1 2:00 Air to 45% 0:30 2:00 110.2 °C",
+    "2 150 °C Heat to 75% 0:30 3:29 150.1 °C",
+    "4 180 °C Heat to 55% 0:45 5:11 180.2 °C",
+    "3 5:30 Air to 60% 0:30 5:30 184.6 °C",
+    "5 first crack Heat to 35% 0:20 6:17 194.8 °C",
+    "6 first crack + 0:30 Air to 80% 0:20 6:47 200.2 °C",
+    "7 first crack + 1:40 Drop – 7:57 208.0 °C",
+  ]
+  expect facts(tab, 0) == [
+    "Alto Sol",
+    "Recipe House sample roast",
+    "Batch 220 g, 9.5% water",
+    "Charge 210 °C drum, 90% heat, 30% air",
+    "First crack 6:17",
+    "Drying 3:29 44%",
+    "Browning 2:48 35%",
+    "Development 1:40 21%",
+    "Roast time 7:57",
+    "Color Light 72",
+    "Findings",
+    "Step 4 fires out of order",
+  ]
+  expect facts(tab, 1).last() == "No findings"
+
+  tab.click("Close")
+  expect tab.count(css(".roast-sheet")) == 0
+}
+
+// Returns each step's number, change and time.
+fn changes(tab: BrowserTab, batch: Int) -> List<Text> {
+  tab.texts(css("#sheet-{batch} tbody tr > :is(:nth-child(1), :nth-child(3), :nth-child(5))"))
+    .chunks(3)
+    .map(cells => cells.join(", "))
+}
+
+test "the steps that never fire come last, and are marked" {
+  tab = open_tab("/")
+  load(tab, "Too gentle")
+  tab.click("Roast sheets")
+  expect changes(tab, 2) == [
+    "1, Air to 55%, 3:23",
+    "2, Heat to 55%, 5:48",
+    "3, Heat to 42%, 9:16",
+    "4, Air to 80%, Never fires",
+    "5, Drop, Never fires",
+  ]
+  expect facts(tab, 2).has("First crack Never") and facts(tab, 2).has("Roast time 20:00, cut off")
+}
+
+test "a sheet has the trimmed levels, and the recipe keeps its own" {
+  tab = open_tab("/")
+  load(tab, "By the beans")
+  tab.click("Charge")
+  enter(tab, "Preheat", "230")
+  tab.click("Move step 5")
+  enter(tab, "Level", "0")
+  trim(tab, "Río Claro", 40, 30)
+  tab.click("Río Claro")
+  expect tab.texts(css(".step.control-heat .what b"))
+    == ["Heat to 80%", "Heat to 65%", "Heat to 0%"]
+
+  tab.click("Roast sheets")
+  expect facts(tab, 2).has("Charge 250 °C drum, 100% heat, 30% air")
+  expect changes(tab, 2).filter(change => change.contains("Heat"))
+    == ["2, Heat to 100%, 3:39", "4, Heat to 95%, 5:59", "5, Heat to 0%, 6:54"]
+  expect steps(tab, 2).last() == "7 first crack + 1:40 Drop – 8:34 206.8 °C"
+  expect tab.texts(css("#sheet-2 li")) == ["Stalls from 7:50 to 8:34"]
+}
+
+test "tying a trimmed batch to the clock, or nudging its handle, writes no trim into the recipe" {
+  tab = open_tab("/")
+  fit_to(tab, "La Loma")
+  tab.click("Río Claro")
+  before = tab.texts(css(".results tbody tr"))[2]
+  tab.click("Tie all to the clock")
+  expect tab.texts(css(".results tbody tr"))[2] == before
+  expect tab.is_visible("Step 2: Heat to 75% at 4:04")
+  expect tab.texts(css(".results tr:has(.batch-1) td:is(:nth-child(4), :nth-child(5))"))
+    == ["1:45 18%", "9:39"]
+
+  tab.press_in("Move step 2", "up")
+  expect tab.is_visible("Step 2: Heat to 76% at 4:04")
+  tab.click("Roast sheets")
+  expect changes(tab, 2)[1] == "2, Heat to 91%, 4:04"
+}
+
+// A test can't read a color or a page break, so print a PDF to see those.
+test "the sheets print without the editor" {
+  tab = open_tab("/")
+  load(tab, "By the beans")
+  tab.click("Roast sheets")
+  others = [css(".top"), css(".trays"), css(".timeline"), css(".recipe"), css(".toast"), "Print"]
+  expect others.all(part => tab.count(part) == 1)
+
+  tab.set_printing(true)
+  expect others.all(part => not tab.is_visible(part)) and tab.is_visible(css("#sheet-2"))
+}
+
+test "the sheets and the tools above the timeline fit a phone, with the longest names" {
+  var plan = first_plan
+  plan.recipe.name = "W".repeat(40)
+  plan.recipe.keyframes[5].cue = :crack(1200)
+  for edit batch in plan.batches {
+    batch.name = "{batch.id}{"W".repeat(39)}"
+    (batch.trims.drum, batch.trims.heat) = (-40, 30)
+  }
+
+  tab = open_blank_tab()
+  tab.store(:local, "plan", json.encode(plan))
+  tab.visit("/")
+  tab.resize(320, 600)
+  for part in [css("html"), css(".fit"), css(".trims")] {
+    expect not tab.overflows_horizontally(part)
+  }
+
+  tab.click("Roast sheets")
+  expect not tab.overflows_horizontally(css(".sheets"))
+  table = tab.bounding_box(css("#sheet-0 table"))
+  expect table.x + table.width <= 320.0
+}
