@@ -147,14 +147,20 @@ fn expect_row(tab: BrowserTab, batch: Batch, lengths: [Int]) {
   }
 }
 
+fn names_where(models: [Model], holds: fn(Model) -> Bool) -> Text {
+  var names = models.filter(holds).map(model => model.name())
+  last = names.pop() else ""
+  if names.is_empty() { last } else { "{names.join(", ")} and {last}" }
+}
+
 fn expect_steps(tab: BrowserTab, plan: Plan, models: [Model]) {
   followed = models[plan.batches.find_where(batch => batch.id == 1) else 0]
   var expected: List<Text> = ["0:00"]
   for step in 0..=plan.recipe.keyframes.size {
     if models.any(model => model.fires_at(step) is none) {
-      expected.push("Left waiting")
+      expected.push("Left waiting in {names_where(models, model => model.fires_at(step) is none)}")
     } else if models.any(model => model.is_out_of_order(step)) {
-      expected.push("Out of order")
+      expected.push("Out of order in {names_where(models, model => model.is_out_of_order(step))}")
     }
 
     expected.push(followed.fires_at(step).map(minutes) else "never")

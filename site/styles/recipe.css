@@ -21,6 +21,7 @@
 .what { display: grid; flex: 1; line-height: 1.3; white-space: normal }
 .what b { font-weight: 600 }
 .what small { display: flex; align-items: center; gap: 0.2rem; color: var(--muted-foreground) }
+.what .badge { justify-self: start; height: auto; margin-top: 0.15rem; white-space: normal; overflow-wrap: anywhere }
 .summary svg { width: 0.85rem; height: 0.85rem }
 .when { color: var(--muted-foreground); font-size: 0.9rem }
 

@@ -28,6 +28,8 @@ fn cue_name(cue: Cue) -> Text {
   }
 }
 
+pub fn Model.name(self) -> Text { @batch.name }
+
 fn Model.end(self) -> Int { @beans.size - 1 }
 
 fn Model.steps(self) -> List<Int> { List.filled_by(@recipe.keyframes.size + 1, step => step) }

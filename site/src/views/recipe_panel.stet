@@ -6,7 +6,7 @@ import ../rules/order { find_jumps }
 import ../rules/recipe { Control, Keyframe }
 import ../rules/retime { anchor_of, bean_cues, tied_to_clock }
 import ../rules/warnings { warning_for }
-import ../rules/wording { clock }
+import ../rules/wording { clock, listed }
 import ../state/bench
 import ../state/playback
 import ../state/steps
@@ -141,8 +141,8 @@ view StepRow(id: StepId, step: Size, title: Str, children: view(), ...div) {
       <span class="what">
         <b>"{title} "</b>
         <small><AnchorIcon anchor={anchor_of(@cue)}/>"at {wording.milestone(@cue)}"</small>
+        <Warning step={step}/>
       </span>
-      <Warning step={step}/>
       <span class="when">{@fired.map(second => clock(second)) else "never"}</span>
     </button>
     if @is_open { children() }
@@ -153,7 +153,7 @@ view Warning(step: Size) {
   warning = warning_for(bench.roasts, step) else return
 
   match warning {
-    :left_waiting => <span class="badge danger">"Left waiting"</span>
-    :out_of_order => <span class="badge warning">"Out of order"</span>
+    :left_waiting(names) => <span class="badge danger">"Left waiting in {listed(names)}"</span>
+    :out_of_order(names) => <span class="badge warning">"Out of order in {listed(names)}"</span>
   }
 }

@@ -26,7 +26,7 @@ test "a step says when it fires in each batch" {
 
 test "tying a step to a temperature keeps its place, and mends the order" {
   tab = open_tab("/")
-  expect tab.texts(css(".step .badge")) == ["Out of order", "Out of order"]
+  expect tab.texts(css(".step .badge")) == List.filled(2, Text("Out of order in Alto Sol"))
   tab.click("Step 3: Air to 60% at 5:30")
   tab.click("Temperature")
   expect tab.value("Beans at") == "171" and tab.count(css(".step .badge")) == 0
@@ -37,7 +37,7 @@ test "a step that waits too long is reported in each batch that leaves it waitin
   tab.click("Step 3: Air to 60% at 5:30")
   enter(tab, "Time", "11:00")
   expect tab.texts(css(".firing-times b")) == ["never", "never", "11:00"]
-  expect tab.texts(css(".step.open .badge")) == ["Left waiting"]
+  expect tab.texts(css(".step.open .badge")) == ["Left waiting in Alto Sol and La Loma"]
   expect tab.texts(css(".finding-unreached h4")) == ["Never reaches 11:00", "Never reaches 11:00"]
   expect tab.texts(css("#findings-0 li")) == ["Step 3: Air to 60% at 11:00"]
 }
@@ -50,8 +50,12 @@ test "a step is flagged whichever batch is followed, even one in which it fires"
   for (name, time) in [("Alto Sol", "never"), ("La Loma", "9:00"), ("Río Claro", "9:00")] {
     tab.click(name)
     expect tab.texts(css(".step.open .when")) == [time]
-    expect tab.texts(css(".step .badge"))
-      == ["Left waiting", "Out of order", "Out of order", "Out of order"]
+    expect tab.texts(css(".step .badge")) == [
+      "Left waiting in Alto Sol",
+      "Out of order in La Loma and Río Claro",
+      "Out of order in La Loma",
+      "Out of order in La Loma",
+    ]
   }
 }
 
