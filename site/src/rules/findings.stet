@@ -107,10 +107,13 @@ fn describe_wasted(roast: Roast, entry: Wasted) -> Finding {
 
 fn describe_stall(roast: Roast, stall: Stall) -> Finding {
   (first, last) = (roast.at(stall.start).beans, roast.at(stall.end).beans)
+
+  // A fall that's too slight to show in the figures isn't called one.
+  verb = if last < first and degrees(last) != degrees(first) { "fall" } else { "only go" }
   Finding {
     kind: :stall,
     title: "Stalls from {clock(stall.start)} to {clock(stall.end)}",
-    detail: "The beans only go from {degrees(first)} to {degrees(last)}, and may taste baked.",
+    detail: "The beans {verb} from {degrees(first)} to {degrees(last)}, and may taste baked.",
     steps: [],
     second: stall.start,
   }

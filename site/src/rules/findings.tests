@@ -82,8 +82,23 @@ test "beans that stall twice have a finding for each time" {
     "Stalls from 4:09 to 5:29",
     "The beans only go from 132.4 °C to 134.4 °C, and may taste baked.",
     "Stalls from 8:45 to 11:35",
-    "The beans only go from 165.7 °C to 163.6 °C, and may taste baked.",
+    "The beans fall from 165.7 °C to 163.6 °C, and may taste baked.",
   ]
+}
+
+// These beans are back where their stall began at 5:44, less a few hundredths of a degree.
+test "beans aren't said to fall from a temperature to the same one" {
+  recipe = recipe_of([(:time(100), :heat, 0)], :time(0))
+  details = List
+    .filled_by(60, extra => Recipe { ..recipe, drop: :time(320 + extra) })
+    .flat_map(it => findings(Roast(it, light)).filter(finding => finding.kind == :stall))
+    .map(finding => finding.detail)
+  for detail in details {
+    figures = detail.words().list().filter_map(word => word.to_float())
+    expect detail.starts_with("The beans fall from") == (figures[1] < figures[0])
+  }
+
+  expect Set.of(details.map(detail => detail.contains("fall"))).size == 2
 }
 
 test "each wasted keyframe has one finding, after those out of order" {
