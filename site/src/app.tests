@@ -2,6 +2,7 @@ import json
 import test_tabs { css, open_blank_tab, open_tab, role }
 import ./rules/examples { first_plan, recipes }
 import ./rules/recipe { Recipe }
+import ./views/actions { open_file }
 
 with test_tabs
 
@@ -86,6 +87,18 @@ test "a verdict that names a batch fits the page, at any width" {
     tab.resize(width, 800)
     for part in [css("html"), css(".results")] { expect not tab.overflows_horizontally(part) }
   }
+}
+
+test "a long name stays inside its toast, at any width" {
+  var plan = first_plan
+  plan.recipe.name = "W".repeat(40)
+
+  tab = open_tab("/")
+  tab.resize(each(320, 1200), 800)
+  open_file(tab, "long.json", json.encode(plan))
+  open_file(tab, "{"W".repeat(80)}.json", "hello")
+  expect tab.count(css(".toast")) == 2 and not tab.overflows_horizontally(css(".toast"))
+  expect tab.bounding_boxes(css(".toast")).all(box => box.x >= 0.0 and box.width < 500.0)
 }
 
 test "the widest step fits its row, and the longest time its field, at any width" {

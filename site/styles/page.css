@@ -35,8 +35,8 @@ body { font-variant-numeric: tabular-nums }
 .panel { padding: 0.9rem 1rem; border: 1px solid var(--line); border-radius: 12px; background: var(--panel) }
 .panel h2 { margin: 0; font-size: 1.1rem }
 
-/* These hold batches' names, which may be one long word, such as a lot code. */
-.hint, .firing-times, .findings, .verdict, .batch-tools { overflow-wrap: anywhere }
+/* These hold names, which may be one long word, such as a lot code. */
+.hint, .firing-times, .findings, .verdict, .batch-tools, .toast { overflow-wrap: anywhere }
 
 .tools { --gap: 0.15rem }
 
