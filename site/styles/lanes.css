@@ -20,7 +20,7 @@
 
 /* A short phase drops its name, and then its length, which are both in the results too. */
 @container (width < 7rem) { .phase span { display: none } }
-@container (width < 1.9rem) { .phase b { display: none } }
+@container (width < 1.45rem) { .phase b { display: none } }
 
 .handle { position: absolute; z-index: 2; display: flex; align-items: center; gap: 0.1rem; width: max-content; height: 1.45rem; min-height: 0; padding: 0 0.4rem 0 0.25rem; translate: -50% 50%; border: 1.5px solid var(--control); border-radius: 0.75rem; background: var(--panel); box-shadow: 0 1px 3px rgb(0 0 0 / 0.2); color: var(--control); font-size: 0.8rem; font-weight: 600; cursor: grab; touch-action: none }
 .handle svg { width: 0.85rem; height: 0.85rem }
@@ -31,6 +31,9 @@
 
 .timeline .hint { margin-top: 0.7rem; padding: 0 }
 
+/* The drop's handle sits past the end of its bar, where a phone has little room. */
 @media (width < 40rem) {
-  .phases .handle { translate: -50% 50% }
+  .phases .handle { padding-inline: 0.2rem; translate: 0 50%; font-size: 0.75rem }
+  .phases .handle svg { display: none }
+  .phase { font-size: 0.7rem }
 }

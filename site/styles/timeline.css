@@ -22,6 +22,7 @@
 .scale { position: absolute; right: calc(100% + 0.6rem); translate: 0 50%; color: var(--muted-foreground); white-space: nowrap }
 .scale.right { right: 0; translate: none }
 .guide { position: absolute; inset-inline: 0; padding-left: 0.4rem; border-bottom: 1px dashed color-mix(in srgb, var(--primary-text) 45%, transparent); color: var(--primary-text); line-height: 1.4 }
+.guide span { background: var(--panel) }
 
 .mark { position: absolute; z-index: 1; translate: -50% 50%; pointer-events: none }
 .crack { width: 9px; height: 9px; rotate: 45deg; border: 2px solid var(--batch); background: var(--panel) }
@@ -53,7 +54,10 @@
 .key-rise::before { border-top: 2px dotted }
 
 @media (width < 40rem) {
-  .tracks { --gutter: 3.5rem; margin-right: 0.4rem }
+  .tracks { --gutter: 3.5rem; margin-right: 0.7rem }
+
+  /* The curves end short of the right edge, so the guides' labels go there, and into the margin. */
+  .guide span { position: absolute; left: calc(100% - 0.9rem); bottom: 0; width: min-content; padding-left: 0.1rem; translate: 0 50%; line-height: 1 }
   .ruler span:nth-child(even), .scale.right { display: none }
   .legend { margin-inline: 0 }
 }

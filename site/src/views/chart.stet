@@ -113,7 +113,7 @@ view Stalls(roast: Roast) {
 view Scales() {
   for level in @lines {
     <span class="scale" style.bottom="{height_of(level * 100)}%">"{level} °C"</span>
-    if 0 < level <= 100 {
+    if level > 0 {
       <span class="scale right" style.bottom="{height_of(level * 100)}%">
         "{level / rise_scale} °C/min"
       </span>
@@ -122,7 +122,7 @@ view Scales() {
 }
 
 view Guide(label: Str, temperature: Hundredths) {
-  <div class="guide" style.bottom="{height_of(temperature)}%">{label}</div>
+  <div class="guide" style.bottom="{height_of(temperature)}%"><span>{label}</span></div>
 }
 
 // Rides the curve under the playhead, in the beans' color.

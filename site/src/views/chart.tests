@@ -1,5 +1,6 @@
 // The figures in the page's tests were worked out by a separate program with the same heat model.
 import test_tabs { BrowserTab, css, open_tab }
+import ./actions { load }
 
 with test_tabs
 
@@ -63,6 +64,8 @@ test "each label on an axis is where its value is" {
   expect has_style(tab, css(".ruler span", text: "6:00"), "left: 42.857%")
   expect has_style(tab, css(".scale", text: "200 °C"), "bottom: 71.429%")
   expect has_style(tab, css(".scale.right", text: "20 °C/min"), "bottom: 35.714%")
+  expect has_style(tab, css(".scale.right", text: "50 °C/min"), "bottom: 89.286%")
+  expect tab.texts(css(".scale.right")) == [10, 20, 30, 40, 50].map(rise => "{rise} °C/min")
 }
 
 test "the chart grows to hold a drum that's left at full heat" {
@@ -77,4 +80,23 @@ test "the chart grows to hold a drum that's left at full heat" {
   height =
     (tab.attribute(css(".chart .plot"), "viewBox") else "").words().list()[3].to_float() else 0.0
   expect 280.0 < peak < height
+}
+
+test "on a phone, the guides' labels are clear of every curve, and inside the panel" {
+  tab = open_tab("/")
+  load(tab, each("House sample roast", "By the clock", "Too gentle"))
+  tab.click("Río Claro")
+  for width in [320, 390, 550] {
+    tab.resize(width, 800)
+    panel = tab.bounding_box(css(".timeline"))
+    (curves, labels) = (
+      tab.bounding_boxes(css(".chart polyline:not(.stall)")),
+      tab.bounding_boxes(css(".guide span")),
+    )
+    expect labels.size == 2 and not labels[0].overlaps(labels[1])
+    for label in labels {
+      expect curves.all(curve => not curve.overlaps(label))
+      expect label.x + label.width <= panel.x + panel.width
+    }
+  }
 }

@@ -26,3 +26,15 @@ test "the phase bars give each length, and lie end to end" {
     .map(box => ((box.x + box.width - track.x) / track.width * 840.0).round())
   expect ends == [296.0, 664.0, 764.0]
 }
+
+test "on a phone, the drop's handle leaves the development time in view, and is inside the panel" {
+  tab = open_tab("/")
+  tab.click(each("Alto Sol", "La Loma", "Río Claro"))
+  development = css(".phases:has(.handle) .phase-development b")
+  for width in [320, 360, 390, 550] {
+    tab.resize(width, 800)
+    (handle, panel) = (tab.bounding_box("Move step 7"), tab.bounding_box(css(".timeline")))
+    expect tab.texts(development) == ["1:40"] and not handle.overlaps(tab.bounding_box(development))
+    expect handle.x + handle.width <= panel.x + panel.width
+  }
+}
