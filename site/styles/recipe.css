@@ -16,7 +16,7 @@
 .step.open { background: var(--paper); box-shadow: inset 0 0 0 1px var(--line) }
 .summary { display: flex; align-items: center; gap: 0.55rem; width: 100%; padding: 0.35rem 0.6rem 0.35rem 1.6rem; border-radius: 8px; text-align: start }
 .step:not(.open) .summary:hover { background: var(--paper) }
-.summary .number { display: grid; flex: none; place-items: center; width: 1.6rem; height: 1.6rem; border: 1.5px solid var(--control); border-radius: 50%; color: var(--control); font-size: 0.8rem; font-weight: 600 }
+.summary .number { display: grid; flex: none; align-self: start; place-items: center; width: 1.6rem; height: 1.6rem; margin-top: 0.3rem; border: 1.5px solid var(--control); border-radius: 50%; color: var(--control); font-size: 0.8rem; font-weight: 600 }
 .fired .number { background: var(--control); color: var(--panel) }
 .what { display: grid; flex: 1; line-height: 1.3; white-space: normal }
 .what b { font-weight: 600 }

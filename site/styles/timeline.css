@@ -57,7 +57,7 @@
   .tracks { --gutter: 3.5rem; margin-right: 0.7rem }
 
   /* The curves end short of the right edge, so the guides' labels go there, and into the margin. */
-  .guide span { position: absolute; left: calc(100% - 0.9rem); bottom: 0; width: min-content; padding-left: 0.1rem; translate: 0 50%; line-height: 1 }
+  .guide span { position: absolute; left: calc(100% - 0.7rem); bottom: 0; width: min-content; padding-left: 0.1rem; translate: 0 50%; line-height: 1 }
   .ruler span:nth-child(even), .scale.right { display: none }
   .legend { margin-inline: 0 }
 }

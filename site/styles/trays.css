@@ -61,6 +61,7 @@
 #fit-status { flex: 1 1 14rem; margin: 0; font-size: 0.9rem }
 
 @media (width < 40rem) {
+  .batch-tools > button { flex-grow: 1 }
   #fit-status { order: 1; flex-basis: 100% }
   #fit-status:not(:has(span)) { position: absolute }
 }
