@@ -19,9 +19,8 @@ pub fn Trims.level(self, control: Control, level: Percent) -> Percent {
 // The other way round: the recipe's level that brings a batch nearest to the one that's `wanted`.
 // At either end of the dial several do as well, and this takes the nearest to `usual`.
 pub fn Trims.recipe_level(self, control: Control, wanted: Percent, usual: Percent) -> Percent {
-  List
-      .filled_by(101, level => level)
-      .min_by(level => ((@level(control, level) - wanted).abs(), (level - usual).abs()))
+  levels = List.filled_by(101, level => level)
+  levels.min_by(level => ((@level(control, level) - wanted).abs(), (level - usual).abs()))
     else panic("there are levels to choose from")
 }
 
