@@ -25,20 +25,9 @@ pub type Verdict =
   | different_shares(points: Int)
 
 pub fn verdict(roasts: [Roast]) -> Verdict {
-  spec times = roasts.map(roast => roast.readings.size - 1)
-  spec shares = roasts.map(roast => outcome(roast).development.percent)
-  spec look_alike =
-    roasts.size != 1 and color_spread(roasts) <= 3 and roasts.all(it => is_sound(it))
   claim match result {
     :alone => roasts.size == 1
     :different(points) => roasts.size != 1 and points == color_spread(roasts) and points > 3
-    :alike(points) => look_alike
-      and points == color_spread(roasts)
-      and are_within(times, 60)
-      and are_within(shares, 3)
-    :different_times(seconds) => look_alike and is_spread(times, seconds) and seconds > 60
-    :different_shares(points) =>
-      look_alike and are_within(times, 60) and is_spread(shares, points) and points > 3
     :incomparable(name, flaw) => roasts.size != 1
       and color_spread(roasts) <= 3
       and any i, roast in roasts {
@@ -46,10 +35,22 @@ pub fn verdict(roasts: [Roast]) -> Verdict {
           and is_first_flaw(roast, flaw)
           and every earlier in roasts[..i] { is_sound(earlier) }
       }
+    else => roasts.size != 1 and color_spread(roasts) <= 3
   }
 
-  // The harm to rule out is a match between batches that nobody could cup.
-  claim if result is :alike(_) {
+  spec times = roasts.map(roast => roast.readings.size - 1)
+  spec shares = roasts.map(roast => outcome(roast).development.percent)
+  claim if result is :different_times(seconds) { is_spread(times, seconds) and seconds > 60 }
+  claim if result is :different_shares(points) {
+    are_within(times, 60) and is_spread(shares, points) and points > 3
+  }
+
+  claim if result is :alike(points) {
+    points == color_spread(roasts) and are_within(times, 60) and are_within(shares, 3)
+  }
+
+  // The harm to rule out is a match, or any talk of timing, between batches that nobody could cup.
+  claim if result is :alike(_) | :different_times(_) | :different_shares(_) {
     every roast in roasts { is_sound(roast) }
   }
 
