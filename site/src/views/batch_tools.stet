@@ -3,6 +3,7 @@ import icons { Icon }
 import ../rules/wording { listed }
 import ../state/bench
 import ../state/fitting
+import ../state/layout { steady }
 
 pub view BatchTools(on.sheets) {
   <div class="batch-tools row">
@@ -23,18 +24,21 @@ pub view BatchTools(on.sheets) {
 }
 
 view FitStatus() {
+  live obstacle = steady(fitting.obstacle)
+  live unfitted = steady(fitting.unfitted)
+
   if fitting.fit_to_followed.running {
     <span class="muted">"Fitting…"</span>
-  } else if fitting.obstacle is some(obstacle) {
+  } else if @obstacle.value is some(obstacle) {
     <span class="muted">
       match obstacle {
         :no_others => "There's no other batch to fit."
         :has_findings => "{bench.followed.batch.name} has a finding. Mend that first, or follow another batch."
       }
     </span>
-  } else if not fitting.unfitted.is_empty() {
+  } else if not @unfitted.value.is_empty() {
     <span class="warning">
-      "{listed(fitting.unfitted)} couldn't be fitted, since no trims give the all-clear."
+      "{listed(@unfitted.value)} couldn't be fitted, since no trims give the all-clear."
     </span>
   }
 }

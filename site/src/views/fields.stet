@@ -2,6 +2,7 @@ import widgets/toasts
 import ../rules/batch { Name }
 import ../rules/units { Unit }
 import ../state/bench
+import ../state/layout
 
 // A slider and a field for one number. The caller passes each value that `on.adjust` gives it to
 // bench.adjust, and this ends the step. A slider stops at `slides_to`, if few people need more.
@@ -72,14 +73,20 @@ view Entry(text: Str, on.enter: Text, ...input) {
     if @typed.take() is some(finished) { await on.enter(finished) }
   }
 
+  fn finish_on_press() {
+    if @typed is not none { layout.hold_until_click() }
+    finish()
+  }
+
+  // A press that closes a popover takes the field away before this hears of it.
   task finish_on_leaving {
-    on_exit(() => finish())
+    on_exit(() => finish_on_press())
     loop {
       await race(
         () => await Window.wait_for_press_outside(":focus"),
         () => await Window.wait_for(["pagehide"]),
       )
-      finish()
+      finish_on_press()
     }
   }
 

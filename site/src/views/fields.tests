@@ -170,3 +170,19 @@ test "a slide that ends where it began leaves nothing to undo" {
   tab.click("Undo")
   expect tab.value("First heat") == "90" and tab.is_disabled("Undo")
 }
+
+test "a click isn't lost to the badge or the reason that a typed value brings" {
+  tab = open_tab("/")
+  tab.resize(390, 2400)
+  tab.click("Edit Alto Sol")
+  tab.type("Heat trim", "5")
+  tab.click("Play")
+  expect tab.is_visible("Pause") and tab.texts(css(".trims")) == ["Heat +5 pts"]
+  tab.click("Pause")
+
+  tab.click("Move step 1")
+  tab.type("Time", "20:00")
+  tab.click("Step 6: Air to 80% at first crack + 0:30")
+  expect tab.value("Delay") == "0:30" and tab.has_text(css("#fit-status"), "La Loma has a finding")
+  expect tab.is_visible("Left waiting in Alto Sol, La Loma and Río Claro")
+}

@@ -8,6 +8,7 @@ import ../rules/retime { anchor_of, bean_cues, tied_to_clock }
 import ../rules/warnings { warning_for }
 import ../rules/wording { clock, listed }
 import ../state/bench
+import ../state/layout { steady }
 import ../state/playback
 import ../state/steps
 import ./fields { NameField }
@@ -150,7 +151,8 @@ view StepRow(id: StepId, step: Size, title: Str, children: view(), ...div) {
 }
 
 view Warning(step: Size) {
-  warning = warning_for(bench.roasts, step) else return
+  live shown = steady(warning_for(bench.roasts, step))
+  warning = @shown.value else return
 
   match warning {
     :left_waiting(names) => <span class="badge danger">"Left waiting in {listed(names)}"</span>

@@ -8,6 +8,7 @@ import ../rules/roast { Roast }
 import ../rules/trims { Trims, no_trims }
 import ../rules/wording { clock, degrees, signed, tenths }
 import ../state/bench
+import ../state/layout { steady }
 import ../state/playback
 import ./batch_editor { BatchEditor, add_batch }
 import ./beans { Beans }
@@ -31,6 +32,7 @@ pub view Trays() {
 view Tray(roast: Roast) {
   live batch = roast.batch
   live is_followed = @batch.id == bench.followed.batch.id
+  live trims = steady(@batch.trims)
 
   <article class="tray panel batch-{@batch.id}" class.followed={@is_followed}>
     <div class="face">
@@ -47,7 +49,7 @@ view Tray(roast: Roast) {
       />
       <Progress roast={roast}/>
     </div>
-    if @batch.trims != no_trims { <TrimBadges trims={@batch.trims}/> }
+    if @trims.value != no_trims { <TrimBadges trims={@trims.value}/> }
     <BatchEditor batch={@batch}/>
     <FindingsLink roast={roast}/>
   </article>
