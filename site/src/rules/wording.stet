@@ -15,6 +15,10 @@ pub fn signed(amount: Int) -> Text {
   if amount < 0 { "−{amount.abs()}" } else if amount > 0 { "+{amount}" } else { "0" }
 }
 
+pub fn signed_points(amount: Int) -> Text {
+  "{signed(amount)} {if amount.abs() == 1 { "pt" } else { "pts" }}"
+}
+
 // Joins names as a sentence does.
 pub fn listed(names: [Text]) -> Text {
   if names.size < 2 { return names.join("") }

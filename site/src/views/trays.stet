@@ -6,7 +6,7 @@ import ../rules/findings { findings }
 import ../rules/phases { Phases }
 import ../rules/roast { Roast }
 import ../rules/trims { Trims, no_trims }
-import ../rules/wording { clock, degrees, signed, tenths }
+import ../rules/wording { clock, degrees, signed, signed_points, tenths }
 import ../state/bench
 import ../state/layout { steady }
 import ../state/playback
@@ -84,7 +84,7 @@ view Progress(roast: Roast) {
 view TrimBadges(trims: Trims) {
   <div class="trims" role="group" aria-label="Trims">
     if trims.drum != 0 { <span class="badge">"Drum {signed(trims.drum)} °C"</span> }
-    if trims.heat != 0 { <span class="badge">"Heat {signed(trims.heat)} pts"</span> }
+    if trims.heat != 0 { <span class="badge">"Heat {signed_points(trims.heat)}"</span> }
   </div>
 }
 

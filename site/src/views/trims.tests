@@ -31,6 +31,14 @@ test "a card shows each trim unless it's zero, and a new batch has none" {
   expect shown_trims(tab) == ["Drum −20 °C", "Heat +3 pts", "Drum +5 °C, Heat −30 pts", ""]
 }
 
+test "a heat trim of one point is singular on its card" {
+  tab = open_tab("/")
+  trim(tab, "Alto Sol", 0, 1)
+  trim(tab, "La Loma", 0, -1)
+  trim(tab, "Río Claro", 0, 2)
+  expect shown_trims(tab) == ["Heat +1 pt", "Heat −1 pt", "Heat +2 pts"]
+}
+
 test "a drum trim goes in fives" {
   tab = open_tab("/")
   tab.click("Edit Alto Sol")
