@@ -5,6 +5,7 @@
 .roast-sheet { overflow-wrap: anywhere }
 .roast-sheet h3 { margin: 0 0 0.5rem; font-size: 1.5rem }
 .roast-sheet h4 { margin: 0; font: inherit; font-weight: 600 }
+.roast-sheet p { margin: 0 0 0.5rem }
 .roast-sheet :is(ul, li) { margin-block: 0 }
 .roast-sheet dl { display: flex; flex-wrap: wrap; gap: 0.5rem 2rem; margin: 0.8rem 0; break-inside: avoid }
 .roast-sheet dl div { display: block }
@@ -26,7 +27,7 @@
 @media print {
   html, body, .sheets { background: #fff }
   .sheets { display: block }
-  .app > :has(~ .sheets), .sheets > header, .toasts { display: none }
+  .app > :has(~ .sheets), .sheets > header, .rounding, .toasts { display: none }
   .roast-sheet, .roast-sheet * { border-color: #000; background: none; box-shadow: none; color: #000 }
   .roast-sheet { font-size: 11pt }
   .roast-sheet tr { --row-background: #fff }

@@ -1,16 +1,20 @@
 // A sheet for each batch, to take to the machine.
 import icons { Icon }
+import storage
 import extra/data_table { Query }
 import widgets/dialog
 import ../rules/color { shade_name }
 import ../rules/findings { findings }
-import ../rules/outcome { outcome }
 import ../rules/recipe { most_keyframes }
 import ../rules/roast { Roast }
-import ../rules/sheet { Line, sheet_lines }
+import ../rules/rounding { Figures, exact_figures, rounded_figures }
+import ../rules/sheet { Line }
 import ../rules/wording { clock, degrees, tenths }
 import ../state/bench
 import ./results { Length }
+
+// This is saved apart from the plan, so that Undo and files leave it alone.
+live rounds_times = storage.slot("rounds_times", false)
 
 pub view Sheets(on.close) {
   <dialog.Dialog class="sheets" aria-label="Roast sheets" on.close={on.close()}>
@@ -21,11 +25,18 @@ pub view Sheets(on.close) {
       </button>
       <button on.click={on.close()}>"Close"</button>
     </header>
-    for roast in bench.roasts key roast.batch.id { <Sheet roast={roast}/> }
+    <label class="rounding">
+      <input type="checkbox" checked={@rounds_times.value} on.change={@rounds_times.set(checked)}/>
+      "Round times to 5 seconds"
+    </label>
+    for roast in bench.roasts key roast.batch.id {
+      <Sheet roast={roast} is_rounded={@rounds_times.value}/>
+    }
   </dialog.Dialog>
 }
 
-view Sheet(roast: Roast) {
+view Sheet(roast: Roast, is_rounded: Bool) {
+  live figures = if is_rounded { rounded_figures(roast) } else { exact_figures(roast) }
   (batch, charge) = (roast.batch, roast.trimmed)
 
   <article id="sheet-{batch.id}" class="roast-sheet" aria-label="Sheet for {batch.name}">
@@ -35,21 +46,22 @@ view Sheet(roast: Roast) {
       <Fact name="Batch">"{batch.grams} g, {tenths(batch.moisture)}% water"</Fact>
       <Fact name="Charge">"{charge.preheat} °C drum, {charge.heat}% heat, {charge.air}% air"</Fact>
     </dl>
-    <Steps roast={roast}/>
-    <Ending roast={roast}/>
+    if is_rounded { <p>"Times are rounded to 5 seconds."</p> }
+    <Steps batch={batch.name} lines={@figures.lines}/>
+    <Ending roast={roast} figures={@figures}/>
   </article>
 }
 
-view Steps(roast: Roast) {
+view Steps(batch: Str, lines: List<Line>) {
   live columns = [
     ("step", "Step"), ("cue", "Cue"), ("change", "Change"), ("glide", "Glide"), ("time", "Time"),
     ("beans", "Beans"),
   ].map(((field, label)) => data_table.column(field, label, has_data: false))
-  live table = data_table.table(sheet_lines(roast), line => "{line.step}", @columns, Query {
+  live table = data_table.table(lines, line => "{line.step}", @columns, Query {
     page_size: most_keyframes + 1,
   })
 
-  <data_table.Table table={@table} label="Steps for {roast.batch.name}" cards={false}>
+  <data_table.Table table={@table} label="Steps for {batch}" cards={false}>
     view cell(line, field) { {cell_text(line, field)} }
   </data_table.Table>
 }
@@ -65,12 +77,12 @@ fn cell_text(line: Line, field: Str) -> Text {
   }
 }
 
-view Ending(roast: Roast) {
-  live row = outcome(roast)
+view Ending(roast: Roast, figures: Figures) {
+  live row = figures.row
   live found = findings(roast)
 
   <dl class="ending">
-    <Fact name="First crack">{roast.log.first_crack.map(clock) else "Never"}</Fact>
+    <Fact name="First crack">{figures.first_crack.map(clock) else "Never"}</Fact>
     <Fact name="Drying"><Length span={@row.drying}/></Fact>
     <Fact name="Browning"><Length span={@row.browning}/></Fact>
     <Fact name="Development"><Length span={@row.development}/></Fact>

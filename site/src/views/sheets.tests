@@ -1,7 +1,7 @@
 import json
 import test_tabs { BrowserTab, css, open_blank_tab, open_tab }
 import ../rules/examples { first_plan }
-import ./actions { enter, fit_to, load, trim }
+import ./actions { enter, fit_to, load, open_file, trim }
 
 with test_tabs
 
@@ -133,7 +133,157 @@ test "the sheets and the tools above the timeline fit a phone, with the longest 
   }
 
   tab.click("Roast sheets")
+  if each(false, true) { tab.click(checkbox) }
   expect not tab.overflows_horizontally(css(".sheets"))
-  table = tab.bounding_box(css("#sheet-0 table"))
-  expect table.x + table.width <= 320.0
+  for part in [css("#sheet-0 table"), css(".rounding")] {
+    box = tab.bounding_box(part)
+    expect box.x >= 0.0 and box.x + box.width <= 320.0
+  }
+}
+
+const checkbox = "Round times to 5 seconds"
+const rounded_notes = css(".roast-sheet p", text: "Times are rounded to 5 seconds.")
+
+fn column(tab: BrowserTab, batch: Int, position: Int) -> Text {
+  tab.texts(css("#sheet-{batch} tbody tr > :nth-child({position})")).join(", ")
+}
+
+fn times(tab: BrowserTab, batch: Int) -> Text { column(tab, batch, 5) }
+
+// First crack, the three phases and the roast time.
+fn ending(tab: BrowserTab, batch: Int) -> List<Text> {
+  tab.texts(css("#sheet-{batch} .ending dd"))[..5]
+}
+
+fn open_rounded(tab: BrowserTab) {
+  tab.click("Roast sheets")
+  tab.click(checkbox)
+}
+
+test "ticking the box rounds the sheets' times, and nothing else on the page" {
+  tab = open_tab("/")
+  fit_to(tab, "La Loma")
+  page = tab.texts(css("main"))
+  tab.click("Roast sheets")
+  expect not tab.is_checked(checkbox) and tab.count(rounded_notes) == 0
+  expect times(tab, 2) == "2:00, 4:04, 5:30, 6:18, 7:59, 8:29, 9:39"
+
+  tab.click(checkbox)
+  expect times(tab, 2) == "2:00, 4:05, 5:30, 6:20, 8:00, 8:30, 9:40"
+  expect steps(tab, 2)[3] == "4 180 °C Heat to 70% 0:45 6:20 180.1 °C"
+  expect ending(tab, 2) == ["8:00", "4:05 42%", "3:55 41%", "1:40 17%", "9:40"]
+
+  tab.click("Close")
+  expect tab.texts(css(".results tbody tr"))[2]
+    .starts_with("Río Claro 4:04 42% 3:55 41% 1:40 17% 9:39")
+  expect tab.texts(css("main")) == page
+}
+
+test "a cue and a glide aren't rounded, and unticking the box brings the exact times back" {
+  tab = open_tab("/")
+  fit_to(tab, "La Loma")
+  tab.click("Step 6: Air to 80% at first crack + 0:30")
+  enter(tab, "Delay", "0:29")
+  enter(tab, "Glide", "0:22")
+  open_rounded(tab)
+  expect steps(tab, 2)[5] == "6 first crack + 0:29 Air to 80% 0:22 8:30 201.3 °C"
+  expect tab.count(rounded_notes) == 3
+
+  tab.click(checkbox)
+  expect steps(tab, 2)[5] == "6 first crack + 0:29 Air to 80% 0:22 8:28 201.3 °C"
+  expect tab.count(rounded_notes) == 0
+}
+
+test "a rounded sheet keeps its steps' order, and its findings" {
+  tab = open_tab("/")
+  tab.click("Edit Alto Sol")
+  enter(tab, "Weight", "215")
+  tab.press("escape")
+  open_rounded(tab)
+  expect column(tab, 0, 1) == "1, 2, 4, 3, 5, 6, 7"
+  expect times(tab, 0) == "2:00, 3:30, 5:10, 5:30, 6:15, 6:45, 7:55"
+  expect ending(tab, 0)[1..4].map(length => Text(length.cut(' ').0)) == ["3:30", "2:45", "1:40"]
+  expect tab.texts(css("#sheet-0 li")) == ["Step 4 fires out of order"]
+}
+
+test "times that are round already stay, and a phase may be rounded down" {
+  tab = open_tab("/")
+  load(tab, "By the clock")
+  tab.click("Roast sheets")
+  exact = steps(tab, 0)
+  expect ending(tab, 0) == ["6:03", "3:29 38%", "2:34 27%", "3:12 35%", "9:15"]
+
+  tab.click(checkbox)
+  expect times(tab, 0) == "2:00, 4:00, 5:15, 6:30, 7:30, 8:00, 9:15" and steps(tab, 0) == exact
+  expect ending(tab, 0) == ["6:05", "3:30 38%", "2:35 27%", "3:10 35%", "9:15"]
+}
+
+test "a rounded sheet still says what never comes, and when the beans stall" {
+  tab = open_tab("/")
+  load(tab, "Too gentle")
+  tab.click("Edit Río Claro")
+  enter(tab, "Weight", "430")
+  tab.press("escape")
+  open_rounded(tab)
+  expect times(tab, 2) == "3:25, 5:55, 9:30, Never fires, Never fires"
+  expect ending(tab, 2) == ["Never", "5:55 29%", "14:05 71%", "0:00 0%", "20:00, cut off"]
+  expect facts(tab, 2).has("Stalls from 11:04 to 20:00")
+}
+
+test "a rounded step is never shown before its milestone" {
+  tab = open_tab("/")
+  tab.click("Roast sheets")
+  expect times(tab, 0) == "2:00, 3:29, 5:11, 5:30, 6:17, 6:47, 7:57"
+  tab.click(checkbox)
+  expect times(tab, 0) == "2:00, 3:30, 5:15, 5:30, 6:20, 6:50, 8:00"
+}
+
+test "the box is remembered, and isn't part of the plan" {
+  tab = open_tab("/")
+  tab.click("Download")
+  open_rounded(tab)
+  tab.click("Close")
+  tab.click("Download")
+  expect tab.is_disabled("Undo") and tab.downloads()[1].body == tab.downloads()[0].body
+
+  load(tab, "By the beans")
+  tab.click("Undo")
+  open_file(tab, "same.json", tab.downloads()[0].body)
+  tab.reload()
+  tab.click("Roast sheets")
+  expect tab.is_checked(checkbox) and tab.count(rounded_notes) == 3
+
+  tab.click(checkbox)
+  tab.reload()
+  tab.click("Roast sheets")
+  expect not tab.is_checked(checkbox)
+}
+
+test "ticking the box rounds another tab's sheets, and leaves its Undo alone" {
+  (tab, other) = (open_tab("/"), open_tab("/"))
+  load(other, "By the beans")
+  other.click("Roast sheets")
+  open_rounded(tab)
+  expect other.is_checked(checkbox) and other.count(rounded_notes) == 3
+  other.click("Close")
+  expect not other.is_disabled("Undo")
+}
+
+test "a browser that saves nothing still rounds" {
+  tab = open_tab("/")
+  tab.set_storage_full(true)
+  open_rounded(tab)
+  expect tab.is_checked(checkbox) and tab.count(rounded_notes) == 3
+}
+
+test "each printed sheet says that it's rounded, and the box isn't printed" {
+  tab = open_tab("/")
+  open_rounded(tab)
+  expect tab.is_visible(checkbox) and tab.is_visible(css(".rounding"))
+
+  tab.set_printing(true)
+  expect not tab.is_visible(checkbox) and not tab.is_visible(css(".rounding"))
+  for batch in 0..3 {
+    expect tab.is_visible(css("#sheet-{batch} p", text: "Times are rounded to 5 seconds."))
+  }
 }
