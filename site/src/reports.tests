@@ -80,11 +80,22 @@ fn expect_reports(plan: Plan) {
     == models.flat_map(model => model.report()).count(line => line.starts_with("Stalls"))
 
   tab.click("Roast sheets")
-  for i, batch in plan.batches { expect_sheet(tab, batch, models[i]) }
+  for i, batch in plan.batches { expect_sheet(tab, batch, models[i], 1) }
+
+  shares = tab.texts(css(".ending small"))
+  tab.click("Round times to 5 seconds")
+  for i, batch in plan.batches { expect_sheet(tab, batch, models[i], 5) }
+  expect tab.texts(css(".ending small")) == shares
+
+  // The browser would remember the tick for the test's next plan.
+  tab.click("Round times to 5 seconds")
 }
 
-fn expect_sheet(tab: BrowserTab, batch: Batch, model: Model) {
-  expect tab.texts(css("#sheet-{batch.id} tbody tr")) == model.sheet()
+fn expect_sheet(tab: BrowserTab, batch: Batch, model: Model, grain: Int) {
+  expect tab.texts(css("#sheet-{batch.id} tbody tr")) == model.sheet(grain)
+  expect tab.texts(css("#sheet-{batch.id} .ending dd"))[..5]
+      .map(fact => Text(if fact.ends_with("%") { fact.cut(' ').0 } else { fact }))
+    == model.sheet_ending(grain)
   expect tab.texts(css("#sheet-{batch.id} li"))
     == model.report().filter(line => not line.contains(": "))
 }

@@ -108,14 +108,34 @@ fn Model.distance_to(self, other: Model) -> Int {
     + 10 * (@final_color() - other.final_color()).abs()
 }
 
+// A sheet shows only multiples of `grain`, and waits for the next one.
+fn shown_at(second: Int, grain: Int) -> Int {
+  if second % grain == 0 { second } else { shown_at(second + 1, grain) }
+}
+
+// The times at the foot of the batch's sheet: first crack, the three phases and the roast time.
+pub fn Model.sheet_ending(self, grain: Int) -> List<Text> {
+  end = shown_at(@end(), grain)
+  yellow = @comes_at(:temperature(150)).map(second => shown_at(second, grain)) else end
+  crack = @comes_at(:crack(0)).map(second => shown_at(second, grain))
+  [
+    crack.map(minutes) else "Never",
+    minutes(yellow),
+    minutes((crack else end) - yellow),
+    minutes(end - (crack else end)),
+    if @is_cut_off() { "{minutes(end)}, cut off" } else { minutes(end) },
+  ]
+}
+
 // The rows of the batch's sheet, found by going through the roast a second at a time.
-pub fn Model.sheet(self) -> List<Text> {
+pub fn Model.sheet(self, grain: Int) -> List<Text> {
   times = @steps().map(step => @fires_at(step))
   var rows = List<Text>()
   for second, beans in @beans {
     for step in @steps() {
       if times[step] == second {
-        rows.push("{@order(step)} {minutes(second)} {beans / 100}.{beans / 10 % 10} °C")
+        time = minutes(shown_at(second, grain))
+        rows.push("{@order(step)} {time} {beans / 100}.{beans / 10 % 10} °C")
       }
     }
   }
