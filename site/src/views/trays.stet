@@ -84,7 +84,9 @@ view Progress(roast: Roast) {
 view TrimBadges(trims: Trims) {
   <div class="trims" role="group" aria-label="Trims">
     if trims.drum != 0 { <span class="badge">"Drum {signed(trims.drum)} °C"</span> }
-    if trims.heat != 0 { <span class="badge">"Heat {signed_points(trims.heat)}"</span> }
+    if trims.heat != 0 {
+      <span class="badge">"Heat {signed_points(trims.heat)}"</span>
+    }
   </div>
 }
 
