@@ -1,0 +1,61 @@
+# Reviews
+
+## 2027-01-09, at b2ea220
+
+**Tried,** on the released page in Chromium:
+
+- 844 sheets of 120 random plans, exact and rounded, with up to 50 keyframes and six trimmed batches,
+  and 12 of Fit's answers, against a separate model in Python. The steps' order, times and
+  temperatures, the phases, the colors and the all-clears agreed. The fullest Fit took 2 seconds.
+- A PDF of six rounded sheets of 51 steps, in dark mode, and the sheets on a 320 px phone.
+- Files that are cut short, doubled, oddly named or out of range, odd numbers in fields, full
+  storage, unreadable saves, two tabs, double clicks, shortcuts under dialogs, and an edit in a fit.
+
+No proved rule failed, nothing panicked, and the rounded sheets showed no bug.
+
+### Bugs
+
+**1. A keyframe that's added or dragged is listed below steps that it comes before, and the other
+batches are then reported as out of order.**
+
+- Input: on a first visit, load "Too gentle" and follow Río Claro, which never cracks. Step 4, "Air
+  to 80% at first crack", waits at the end of its roast, at 20:00. Drag step 1 from 3:23 to 10:00.
+- Right: it has passed steps 2 and 3 and not step 4, so it becomes step 3. README.md has a drag move
+  a keyframe in the list past those that it passes on the timeline. With La Loma followed, a drag
+  to about the same temperature does that, and nothing is out of order.
+- Seen: the list has "Step 3: Air to 80% at first crack" and then "Step 4: Air to 55% at 177 °C",
+  marked "Out of order in Alto Sol and La Loma". Each of those gains "Step 4 fires out of order".
+- Likewise, in place of the drag, put the playhead at 10:00 and press "Add air". "Air to 55% at
+  172 °C" becomes step 5, below first crack, with the same warnings. In neither case did the roaster
+  ask for that order.
+
+**2. A step that waits on a first crack that never comes can't be dragged into the roast.** This one
+is small, and a test suggests that it's meant, so it may be README.md that's wrong.
+
+- Input: load "Too gentle", follow Río Claro, and drag step 4, or the drop, far to the left.
+- Right: README.md says of a step that never fires, "Dragging it left brings it into the roast".
+- Seen: it doesn't move, it still never fires, and the page doesn't say why.
+
+### For the owner to decide
+
+Each of these is allowed by README.md or by the claims, and each was seen with La Loma followed.
+
+- **Should "Tie all to the beans" be allowed to cost the all-clear?** Its check looks at times and
+  order, and not at findings. In "New recipe", with heat to 75% at 7:25 and to 65% at 7:30, both
+  become 176 °C, and step 1 is then overridden in every batch. With heat to 85% at 3:10, 35% at 4:45
+  and 60% at 8:20, La Loma gains a stall. The findings show, but there's no toast. All of these
+  keyframes, and those of the next case, glide for 0:20.
+- **Should a second press tie the step that the first one held back?** In "New recipe", set heat to
+  70% at 3:35, 55% at 6:40 and 35% at 8:15. The first press moves the drop from 17:00 to 17:20, and
+  says "1 step stays on the clock, to keep La Loma's timing". The second ties that step, and the drop
+  is at 17:38. The 20 seconds hold for each press, and not for both.
+- **Should an overridden keyframe still change the roast?** README.md says that it comes to nothing,
+  but the overriding glide starts from its level. In "New recipe", at 2:00 set heat to 0% with no
+  glide, and then to 75% with a glide of 2:00. "Step 1 is overridden", yet deleting it changes the
+  roast time from 12:16 to 10:51.
+- **Is it all right that a rounded sheet shortens a delay?** In the house recipe, make step 6 "first
+  crack + 0:29". The sheet has first crack at 8:00 and that step at 8:25. It's never before the real
+  milestone, and the ticket's rules leave no other time for it.
+- **Should Undo put the oldest earlier plan back in the list?** With ten listed, choose the oldest,
+  press Undo and reload. That plan is then gone for good, though it was only looked at. It's settled
+  that it may leave the list when chosen, but after the Undo it isn't on the page either.
