@@ -59,3 +59,69 @@ Each of these is allowed by README.md or by the claims, and each was seen with L
 - **Should Undo put the oldest earlier plan back in the list?** With ten listed, choose the oldest,
   press Undo and reload. That plan is then gone for good, though it was only looked at. It's settled
   that it may leave the list when chosen, but after the Undo it isn't on the page either.
+
+## 2027-01-09, second review, at 4dfe6cc
+
+The code is as it was for the review above, so its bugs and questions stand. This one looked at
+editing, where that one looked mostly at the figures.
+
+**Tried,** on the released page in Chromium:
+
+- 74 random sessions of 60 clicks, drags, keys and typed values. Nothing panicked, Undo led back to
+  the first plan and Redo to the last, and a reload showed the same page.
+- Adding keyframes close to others, changing what a step is tied to, and both "Tie all" buttons on
+  every example and batch. Dragging and tying stayed quick with 50 keyframes and six batches.
+- Touch, a phone on its side, sorting the results, and printing sheets that were scrolled.
+- A frozen tab, the Back button after another tab's save, blocked storage, the same file opened
+  twice, and files with a byte order mark, in Latin-1 or with huge ids. None of these lost work.
+
+No proved rule failed.
+
+### Bugs
+
+Each starts from a first visit, with La Loma followed.
+
+**1. A keyframe that's added just after another can land before it, and is then undone by it.**
+
+- Input: load "By the clock", whose step 5 is "Heat to 50% at 7:30". Put the playhead at 7:33, press
+  "Add heat", whose tip says "At 7:33", and set the level to 10%. A double click low in the Heat lane
+  at 7:33 does the same.
+- Right: it comes after step 5, where it was put, and the heat goes to 10% for the rest of the
+  roast. Added at 7:35 it does, and La Loma then stalls and is dropped at 203.5 °C.
+- Seen: it's "Heat to 10% at 195 °C", fires at 7:28, and is listed above the 7:30 step, which takes
+  over two seconds later. At 8:20 the heat is 50%. La Loma is dropped at 209.3 °C with the all-clear,
+  and nothing says that the keyframe changed sides.
+- It can also land on the other keyframe. In the house recipe, press "Add heat" at 6:18, four seconds
+  after step 4. Both are then at 180 °C, and every batch has "Step 4 is overridden".
+
+**2. A drag that's let go in another tab never ends, and the page shows a plan that isn't saved.**
+
+- Input: drag step 1 from 2:00 to 3:19. With the button still down, switch to another tab, and let
+  go there. Come back, and move the pointer along the Air lane with no button down. I sent the mouse
+  and the switch of tabs through Chromium's DevTools protocol, and haven't tried it by hand.
+- Right: the drag is over, so the step is saved at 3:19 or is back at 2:00. README.md says that
+  what's shown is saved, except during a drag.
+- Seen: the step follows the bare pointer, here to 5:17, and stays there through clicks elsewhere.
+  The results, the sheets and a download all have 5:17, but nothing is saved, and a reload has 2:00.
+  Undo is unavailable, and the shortcuts do nothing until Escape is pressed.
+
+**3. "Tie all to the beans" miscounts the steps that it leaves on the clock.** This one is small.
+
+- Input: load "By the clock", set step 2's level to 10%, and press "Tie all to the beans".
+- Right: "4 steps stay on the clock", as the page says when it holds back other steps. Steps 4, 5, 6
+  and the drop are still on it.
+- Seen: there's no message, just as when every step was tied.
+- The number can be wrong too. In "New recipe", set air to 40% at 0:00, and heat to 70% at 3:35, 55%
+  at 6:40 and 35% at 8:15, each with a glide of 0:20. The page says "1 step stays on the clock", and
+  two do.
+
+### For the owner to decide
+
+- **Should tying one step to a temperature keep within 20 seconds, as "Tie all" does?** In the house
+  recipe, follow Río Claro, open the drop and press "Temperature". It moves from 12:44 to 12:12 with
+  no message, and the batch's stall is no longer reported.
+- **Should steps that never fire be spread out on the timeline?** Three heat keyframes at 40% that
+  all wait are drawn on the same spot, so only the last can be seen or dragged. The recipe lists all
+  three.
+- **Should a slider reach a value that was typed?** Type 5:00 as the drop's delay, and press the left
+  arrow once on its slider. The delay becomes 3:59, since the slider stops at 4:00.
