@@ -1,6 +1,6 @@
 // Changes to a recipe's list of keyframes.
 import ./batch { Batch }
-import ./cue { Second }
+import ./cue { Cue, Second, moment }
 import ./order { find_jumps, is_in_a_jump }
 import ./recipe { Control, Keyframe, Percent, Recipe }
 import ./retime { natural_cue }
@@ -31,6 +31,11 @@ pub fn with_keyframe(
   claim result.0.keyframes.size == roast.recipe.keyframes.size + 1
   claim result.0 == Recipe { ..roast.recipe, keyframes: result.0.keyframes }
 
+  // The harm to rule out is a keyframe that's undone by one that it was put after.
+  claim any keyframe in result.0.keyframes {
+    keyframe.id == result.1 and keeps_its_turn(roast, keyframe.cue, min(second, roast.duration()))
+  }
+
   var recipe = roast.recipe
   var id = 0
   while recipe.keyframes.any(keyframe => keyframe.id == id) { id += 1 }
@@ -39,6 +44,18 @@ pub fn with_keyframe(
   recipe.keyframes.push(Keyframe { id, cue, control, level, glide: 20 })
   move_into_order(edit recipe, recipe.keyframes.size - 1, roast.batch)
   (recipe, id)
+}
+
+// Whether a cue comes by the chosen second, and yet after each keyframe that has fired by then. It
+// may share a keyframe's second only if that's the chosen one.
+spec fn keeps_its_turn(roast: Roast, cue: Cue, chosen: Int) -> Bool {
+  moment(cue, roast.log.temperatures, roast.log.crack_point) is some(comes)
+    and comes <= chosen
+    and every step in 0..roast.recipe.keyframes.size {
+      if roast.log.fired_at[step] is some(fired) and fired <= chosen {
+        fired < comes or comes == chosen
+      }
+    }
 }
 
 // The level for a new keyframe that holds a control where this batch has it in this second.

@@ -1,4 +1,5 @@
-import ./samples { light, recipe_of }
+import random
+import ./samples { draw_roast, light, recipe_of }
 import ./trims { Trims }
 
 fn ids(recipe: Recipe) -> List<Size> { recipe.keyframes.map(keyframe => keyframe.id) }
@@ -10,6 +11,31 @@ test "a new keyframe goes among the others by when it fires" {
   (recipe, id) = with_keyframe(Roast(three, light), :heat, 100, 70)
   expect id == 3 and ids(recipe) == [0, 3, 1, 2]
   expect recipe.keyframes[1].cue is :temperature(_)
+}
+
+fn firing_of(roast: Roast, id: Size) -> Second? {
+  roast.fired_at(try step_of(roast.recipe, :keyframe(id)))
+}
+
+// The claim goes by the curve as it was, and this by the roast with the new keyframe in it.
+test "a new keyframe fires after those that it was put after" (seed: u64, control: Control) {
+  var chance = random.new(seed)
+  for _ in 0..5 {
+    roast = draw_roast(edit chance)
+    neighbor = roast.fired_at(chance.below(roast.recipe.keyframes.size)) else continue
+    chosen = min(neighbor + chance.below(12), roast.duration())
+    (recipe, id) = with_keyframe(roast, control, chosen, chance.below(101))
+    added = Roast(recipe, light)
+    fires = firing_of(added, id) else panic("a new keyframe fires")
+    expect chosen - 20 <= fires <= chosen
+
+    for other in roast.recipe.keyframes {
+      if firing_of(roast, other.id) is some(fired) and fired <= chosen {
+        expect firing_of(added, other.id) == fired
+        expect fired < fires or fired == fires == chosen
+      }
+    }
+  }
 }
 
 test "a keyframe that's added after the drop fires with it" {

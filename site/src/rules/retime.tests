@@ -2,8 +2,7 @@ import random
 import ./batch { Batch }
 import ./examples { first_plan }
 import ./order { find_jumps }
-import ./recipe { Control }
-import ./samples { light, recipe_of }
+import ./samples { draw_roast, light, recipe_of }
 
 // In this batch the beans are at 164.96 °C at 5:00, and crack at 7:56.
 fn la_loma() -> Roast { Roast(first_plan.recipe, first_plan.batches[1]) }
@@ -59,23 +58,6 @@ test "a recipe that's tied to the clock and then the beans is nearly as it was" 
 test "a roast that only just cracks is still dropped once it's tied to the beans" {
   roast = Roast(recipe_of([(:time(330), :heat, 20)], :time(540)), light)
   expect 520 <= Roast(tied_to_beans(roast), light).duration() <= 560
-}
-
-// The steps are close together and the heat is often low, so the beans level off near their cues.
-fn draw_roast(edit chance: random.Rng) -> Roast {
-  var changes = List<(Cue, Control, Int)>(), second = 180
-  for _ in 0..=chance.below(4) {
-    second += chance.below(4) * chance.below(40)
-    cue: Cue = if chance.below(4) == 0 {
-      :temperature(150 + chance.below(50))
-    } else {
-      :time(second)
-    }
-
-    changes.push((cue, if chance.below(4) == 0 { :air } else { :heat }, 10 * chance.below(7)))
-  }
-
-  Roast(recipe_of(changes, :time(second + chance.below(300))), light)
 }
 
 test "tying a recipe to the beans keeps that batch's timing and order" (seed: u64) {
