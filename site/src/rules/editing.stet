@@ -3,7 +3,7 @@ import ./batch { Batch }
 import ./cue { Cue, Second, moment }
 import ./order { find_jumps, is_in_a_jump }
 import ./recipe { Control, Keyframe, Percent, Recipe }
-import ./retime { natural_cue }
+import ./retime { natural_cue, reached_at }
 import ./roast { Roast }
 
 // Positions change as keyframes are reordered, so the page remembers a step by this.
@@ -40,10 +40,23 @@ pub fn with_keyframe(
   var id = 0
   while recipe.keyframes.any(keyframe => keyframe.id == id) { id += 1 }
 
-  cue = natural_cue(roast, min(second, roast.duration()))
+  cue = new_cue(roast, min(second, roast.duration()))
   recipe.keyframes.push(Keyframe { id, cue, control, level, glide: 20 })
   move_into_order(edit recipe, recipe.keyframes.size - 1, roast.batch)
   (recipe, id)
+}
+
+// A whole degree may come a little before the chosen second. If that would take a new keyframe back
+// to another's second or past it, it follows the clock.
+fn new_cue(roast: Roast, second: Second) -> Cue {
+  cue = natural_cue(roast, second)
+  if cue is :temperature(degrees) and reached_at(roast, degrees) is some(early) and early < second {
+    for step in 0..roast.recipe.keyframes.size {
+      if roast.fired_at(step) is some(fired) and early <= fired <= second { return :time(second) }
+    }
+  }
+
+  cue
 }
 
 // Whether a cue comes by the chosen second, and yet after each keyframe that has fired by then. It

@@ -38,6 +38,28 @@ test "a new keyframe fires after those that it was put after" (seed: u64, contro
   }
 }
 
+test "a new keyframe follows the clock just when its degree would take it back to another" {
+  // The beans reach 152 °C at 4:02, and 153 °C at 4:05.
+  for (other, chosen, cue) in [
+    (241, 244, Cue.temperature(152)),
+    (242, 244, :time(244)),
+    (244, 244, :time(244)),
+    (245, 244, :temperature(152)),
+    (242, 242, :temperature(152)),
+  ] {
+    // This keyframe leaves the air where it was, and so doesn't bend the curve.
+    roast = Roast(recipe_of([(:time(other), :air, 30)], :time(400)), light)
+    expect (reached_at(roast, 152), reached_at(roast, 153)) == (some(242), some(245))
+    (recipe, id) = with_keyframe(roast, each(Control.heat, :air), chosen, 50)
+    expect recipe.keyframes.first_where(keyframe => keyframe.id == id)?.cue == cue
+  }
+}
+
+test "the drop doesn't hold a new keyframe to the clock" {
+  (recipe, _) = with_keyframe(Roast(recipe_of([], :time(244)), light), :heat, 244, 50)
+  expect recipe.keyframes[0].cue == :temperature(152)
+}
+
 test "a keyframe that's added after the drop fires with it" {
   (recipe, _) = with_keyframe(Roast(three, light), :heat, 1200, 70)
   expect recipe.keyframes[3].cue == :crack(60)
