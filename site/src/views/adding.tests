@@ -48,3 +48,13 @@ test "the keys and a double click keep a new keyframe after its neighbor too" {
   tab.double_click(css(".lane-heat"))
   expect tab.texts(css(".step.open small")) == ["at 7:00"]
 }
+
+test "a new keyframe is listed above one that waits" {
+  tab = open_tab("/")
+  load(tab, "Too gentle")
+  tab.click("Río Claro")
+  add_at(tab, 600, "Add air")
+  expect tab.is_visible("Step 4: Air to 55% at 172 °C")
+  expect tab.is_visible("Step 5: Air to 80% at first crack")
+  expect tab.count(css(".finding-out_of_order")) == 0
+}

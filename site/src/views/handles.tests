@@ -1,5 +1,5 @@
 import test_tabs { BrowserTab, css, open_blank_tab, open_tab }
-import ./actions { trim }
+import ./actions { enter, load, trim }
 
 with test_tabs
 
@@ -184,6 +184,30 @@ test "a keyframe that waits isn't made sooner by dragging it later" {
   point(tab, ".lane-air", 700, 60)
   tab.pointer_up()
   expect tab.value("Time") == "11:00"
+}
+
+test "a keyframe that's dragged past others is listed above one that waits" {
+  tab = open_wide()
+  load(tab, "Too gentle")
+  tab.click("Río Claro")
+  expect tab.attribute("Playhead", "max") == "1320"
+  lane = tab.bounding_box(css(".lane-air"))
+  tab.hover("Move step 1")
+  tab.pointer_down()
+  tab.point_at(css(".lane-air"), lane.width * 600.0 / 1320.0, lane.height * 0.45)
+  tab.pointer_up()
+  expect tab.is_visible("Step 3: Air to 55% at 177 °C")
+  expect tab.is_visible("Step 4: Air to 80% at first crack")
+  expect tab.count(css(".finding-out_of_order")) == 0
+}
+
+test "a nudge that passes nothing leaves a keyframe below one that waits" {
+  tab = open_tab("/")
+  tab.click("Step 3: Air to 60% at 5:30")
+  enter(tab, "Time", "11:00")
+  tab.press_in("Move step 4", "right")
+  expect tab.is_visible("Step 4: Heat to 55% at 181 °C")
+  expect tab.is_visible("Step 3: Air to 60% at 11:00")
 }
 
 fn lift_drop(tab: BrowserTab) {
