@@ -1,5 +1,5 @@
 import random
-import ./samples { draw_roast, light, recipe_of }
+import ./samples { draw_mixed_roast, draw_roast, expect_well_listed, light, recipe_of }
 import ./trims { Trims }
 
 fn ids(recipe: Recipe) -> List<Size> { recipe.keyframes.map(keyframe => keyframe.id) }
@@ -58,6 +58,16 @@ test "a new keyframe follows the clock just when its degree would take it back t
 test "the drop doesn't hold a new keyframe to the clock" {
   (recipe, _) = with_keyframe(Roast(recipe_of([], :time(244)), light), :heat, 244, 50)
   expect recipe.keyframes[0].cue == :temperature(152)
+}
+
+test "a new keyframe is listed where it fires, and not under one that waits" (seed: u64) {
+  var chance = random.new(seed)
+  for _ in 0..5 {
+    roast = draw_mixed_roast(edit chance)
+    (recipe, id) = with_keyframe(roast, :heat, 10 * chance.below(60), 50 * chance.below(3))
+    expect recipe.keyframes.filter(keyframe => keyframe.id != id) == roast.recipe.keyframes
+    expect_well_listed(recipe, id)
+  }
 }
 
 test "a keyframe that's added after the drop fires with it" {

@@ -1,5 +1,7 @@
+import random
 import ./batch { Batch }
-import ./samples { light, recipe_of }
+import ./editing { in_firing_order }
+import ./samples { draw_mixed_roast, expect_well_listed, light, recipe_of }
 
 test "a step lands where it's put, though it used to bend the curve there" {
   // With the heat off from 100 °C, the drawn curve is far too cool to say what 5:00 means.
@@ -58,6 +60,41 @@ test "a keyframe moves in the list when it's taken past another, and not when it
 test "a keyframe that was out of order already stays where it's listed" {
   expect dragged([200, 100, 300], 0, 350) == [0, 1, 2]
   expect dragged([200, 100, 300], 1, 50) == [0, 1, 2]
+}
+
+// The ids of the keyframes that fire ahead of this one, or none if it waits. In a drawn roast, a
+// keyframe's id is its step.
+fn ids_ahead(roast: Roast, step: Size) -> List<Size>? {
+  _ = try roast.fired_at(step)
+  turns = ids(in_firing_order(roast))
+  turns[..try turns.find(step)].sorted()
+}
+
+fn firing_ids(recipe: Recipe, roast: Roast) -> List<Size> {
+  ids(recipe).filter(id => roast.fired_at(id) is not none)
+}
+
+test "the list follows a keyframe just when it passes others or stops waiting" (seed: u64) {
+  var chance = random.new(seed)
+  for _ in 0..10 {
+    roast = draw_mixed_roast(edit chance)
+    step = chance.below(roast.recipe.keyframes.size)
+    move = Move(roast, step)
+    (far, higher) = (chance.below(21) - 10, 50 * chance.below(5) - 100)
+    moved = if chance.below(2) == 0 { move.by(20 * far, higher) } else { move.nudged(far, higher) }
+    (settled, after) = (move.settled(moved), Roast(moved, light))
+    expect ids(settled).filter(id => id != step) == ids(moved).filter(id => id != step)
+
+    if after.fired_at(step) is none or ids_ahead(after, step) == ids_ahead(roast, step) {
+      expect settled == moved
+    } else if is_out_of_order(roast, step) {
+      expect firing_ids(settled, after) == firing_ids(moved, after)
+      place = ids(settled).find(step) else panic("it's listed")
+      expect place == 0 or after.fired_at(ids(settled)[place - 1]) is not none
+    } else {
+      expect_well_listed(settled, step)
+    }
+  }
 }
 
 test "a notch is five seconds or a degree, and stops at each cue's limits" {

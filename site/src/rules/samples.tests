@@ -32,3 +32,34 @@ pub fn draw_roast(edit chance: random.Rng) -> Roast {
 
   Roast(recipe_of(changes, :time(second + chance.below(300))), light)
 }
+
+// Keyframes that wait are mixed in with those that fire, and now and then the list is out of order.
+pub fn draw_mixed_roast(edit chance: random.Rng) -> Roast {
+  var changes = List<(Cue, Control, Int)>(), second = 60
+  for _ in 0..=chance.below(7) {
+    second += 20 * chance.below(5)
+    cue: Cue = match chance.below(8) {
+      0 => :crack(0)
+      1 => :temperature(150 + 10 * chance.below(6))
+      2 => :time(20 * chance.below(30))
+      else => :time(second)
+    }
+
+    changes.push((cue, if chance.below(3) == 0 { :air } else { :heat }, 50 * chance.below(3)))
+  }
+
+  Roast(recipe_of(changes, :time(second + 20 * chance.below(10))), light)
+}
+
+// Expects of a keyframe that has been given a new place that none waits directly above it, and that
+// it's in order with the rest, if they're in order themselves.
+pub fn expect_well_listed(recipe: Recipe, id: Size) {
+  step = recipe.keyframes.find_where(keyframe => keyframe.id == id) else panic("it's listed")
+  var times = Roast(recipe, light).log.fired_at
+  expect step == 0 or times[step - 1] is not none
+
+  with_it = times.filter_map(time => time)
+  _ = times.remove(step)
+  without = times.filter_map(time => time)
+  expect with_it == with_it.sorted() or without != without.sorted()
+}
