@@ -42,7 +42,8 @@ pub fn with_keyframe(
 
   cue = new_cue(roast, min(second, roast.duration()))
   recipe.keyframes.push(Keyframe { id, cue, control, level, glide: 20 })
-  move_into_order(edit recipe, recipe.keyframes.size - 1, roast.batch)
+  step = move_into_order(edit recipe, recipe.keyframes.size - 1, roast.batch)
+  move_above_waiting(edit recipe, step, roast.batch)
   (recipe, id)
 }
 
@@ -95,16 +96,29 @@ pub spec fn is_reordered(a: Recipe, b: Recipe) -> Bool {
 }
 
 // If a keyframe is out of order in this batch, moves it above the first that fires after it.
-pub fn move_into_order(edit recipe: Recipe, step: Size, batch: Batch) {
+// Returns where it's then listed.
+pub fn move_into_order(edit recipe: Recipe, step: Size, batch: Batch) -> Size {
   claim is_reordered(recipe, old recipe)
 
   roast = Roast(recipe, batch)
-  if not is_out_of_order(roast, step) { return }
+  if not is_out_of_order(roast, step) { return step }
 
   var times = roast.log.fired_at[..recipe.keyframes.size].map(fired => fired else -1)
   second = times.remove(step)
+  place = times.find_where(other => other > second) else times.size
   keyframe = recipe.keyframes.remove(step)
-  recipe.keyframes.insert(times.find_where(other => other > second) else times.size, keyframe)
+  recipe.keyframes.insert(place, keyframe)
+  place
+}
+
+// Moves a keyframe above any that are directly above it and never fire in this batch. They wait at
+// the end of its roast, so it comes before them.
+pub fn move_above_waiting(edit recipe: Recipe, step: Size, batch: Batch) {
+  claim is_reordered(recipe, old recipe)
+
+  last_to_fire = Roast(recipe, batch).log.fired_at[..step].find_last_where(it => it is not none)
+  keyframe = recipe.keyframes.remove(step)
+  recipe.keyframes.insert(last_to_fire.map(other => other + 1) else 0, keyframe)
 }
 
 // Lists the keyframes as they fire in this roast, with those that never do at the end.

@@ -66,7 +66,8 @@ test "a new keyframe is listed where it fires, and not under one that waits" (se
     roast = draw_mixed_roast(edit chance)
     (recipe, id) = with_keyframe(roast, :heat, 10 * chance.below(60), 50 * chance.below(3))
     expect recipe.keyframes.filter(keyframe => keyframe.id != id) == roast.recipe.keyframes
-    expect_well_listed(recipe, id)
+    unlisted = Recipe { ..recipe, keyframes: recipe.keyframes.sorted_by(keyframe => keyframe.id) }
+    expect_well_listed(recipe, unlisted, id)
   }
 }
 
@@ -78,7 +79,7 @@ test "a keyframe that's added after the drop fires with it" {
 test "a keyframe that has been delayed moves down the list" {
   var recipe = three
   recipe.set_cue(0, :crack(10))
-  move_into_order(edit recipe, 0, light)
+  expect move_into_order(edit recipe, 0, light) == 2
   expect ids(recipe) == [1, 2, 0]
 }
 

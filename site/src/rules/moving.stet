@@ -1,6 +1,6 @@
 // What it does to a recipe to move one of its steps on a batch's timeline.
 import ./cue { Cue, Second, time_limit }
-import ./editing { is_out_of_order, is_reordered, move_into_order }
+import ./editing { is_out_of_order, is_reordered, move_above_waiting, move_into_order }
 import ./recipe { Recipe }
 import ./retime { anchor_of, cue_at }
 import ./roast { Roast }
@@ -49,13 +49,29 @@ pub fn Move.nudged(self, later: Int, higher: Int) -> Recipe {
   @changed(cue, higher)
 }
 
-// Someone who takes a step past its neighbor means it to come after, so the list follows. A step
-// that was out of order already is left where it's listed, since they may be mending that.
+// Someone who takes a keyframe past its neighbor, or brings it in from waiting, means it to come
+// there, so the list follows. One that was out of order already keeps its place among those that
+// fire, since they may be mending that.
 pub fn Move.settled(self, take moved: Recipe) -> Recipe {
   claim is_reordered(result, old moved)
 
-  if not is_out_of_order(@roast, @step) { move_into_order(edit moved, @step, @roast.batch) }
+  if @step == moved.drop_step() { return moved }
+  batch = @roast.batch
+  ahead = steps_ahead(Roast(moved, batch), @step) else return moved
+  if steps_ahead(@roast, @step) == ahead { return moved }
+
+  var step = @step
+  if not is_out_of_order(@roast, step) { step = move_into_order(edit moved, step, batch) }
+  move_above_waiting(edit moved, step, batch)
   moved
+}
+
+// The steps that fire before this one, or none if it waits. Those in one second go by the list.
+fn steps_ahead(roast: Roast, step: Size) -> List<Int>? {
+  second = try roast.fired_at(step)
+  List
+    .filled_by(roast.recipe.keyframes.size, other => other)
+    .filter(other => roast.fired_at(other) is some(fired) and (fired, other) < (second, step))
 }
 
 fn Move.changed(self, cue: Cue, percent: Int) -> Recipe {

@@ -62,6 +62,36 @@ test "a keyframe that was out of order already stays where it's listed" {
   expect dragged([200, 100, 300], 1, 50) == [0, 1, 2]
 }
 
+// In `dragged` the drop is at 400, so the keyframes at 900 wait.
+test "a keyframe that passes another goes above just those that would wait directly above it" {
+  expect dragged([100, 900, 200, 900, 900, 300], 0, 250) == [1, 2, 0, 3, 4, 5]
+  expect dragged([900, 100, 200], 2, 50) == [2, 0, 1]
+  expect dragged([200, 900, 100], 2, 250) == [0, 2, 1]
+  expect dragged([100, 900, 200], 2, 150) == [0, 1, 2]
+}
+
+test "a keyframe that's brought in from waiting goes above those that still wait" {
+  roast = Roast(recipe_of([100, 800, 900].map(at => (:time(at), :air, 50)), :time(400)), light)
+  move = Move(roast, 2)
+  expect ids(move.settled(move.by(-30, 0))) == [0, 2, 1]
+  expect ids(move.settled(move.nudged(-100, 0))) == [0, 2, 1]
+  expect ids(move.settled(move.nudged(-99, 0))) == [0, 1, 2]
+}
+
+test "a keyframe goes above one that it passes, though that one then never fires" {
+  recipe = recipe_of([(:temperature(170), :air, 50), (:time(390), :heat, 0)], :time(400))
+  move = Move(Roast(recipe, light), 1)
+  settled = move.settled(move.by(-330, 0))
+  expect ids(settled) == [1, 0] and Roast(settled, light).fired_at(1) is none
+}
+
+test "a change of level passes nothing, even if it lets a waiting keyframe fire" {
+  recipe = recipe_of([(:temperature(170), :air, 50), (:time(60), :heat, 0)], :time(400))
+  move = Move(Roast(recipe, light), 1)
+  settled = move.settled(move.by(0, 100))
+  expect ids(settled) == [0, 1] and Roast(settled, light).fired_at(0) is not none
+}
+
 // The ids of the keyframes that fire ahead of this one, or none if it waits. In a drawn roast, a
 // keyframe's id is its step.
 fn ids_ahead(roast: Roast, step: Size) -> List<Size>? {
@@ -92,7 +122,7 @@ test "the list follows a keyframe just when it passes others or stops waiting" (
       place = ids(settled).find(step) else panic("it's listed")
       expect place == 0 or after.fired_at(ids(settled)[place - 1]) is not none
     } else {
-      expect_well_listed(settled, step)
+      expect_well_listed(settled, moved, step)
     }
   }
 }

@@ -52,14 +52,14 @@ pub fn draw_mixed_roast(edit chance: random.Rng) -> Roast {
 }
 
 // Expects of a keyframe that has been given a new place that none waits directly above it, and that
-// it's in order with the rest, if they're in order themselves.
-pub fn expect_well_listed(recipe: Recipe, id: Size) {
+// it's in order with the rest, if they're in order themselves. Order goes by how `unlisted` roasts,
+// which has the keyframe in its old place. A keyframe's id is its step there.
+pub fn expect_well_listed(recipe: Recipe, unlisted: Recipe, id: Size) {
   step = recipe.keyframes.find_where(keyframe => keyframe.id == id) else panic("it's listed")
-  var times = Roast(recipe, light).log.fired_at
-  expect step == 0 or times[step - 1] is not none
+  expect step == 0 or Roast(recipe, light).fired_at(step - 1) is not none
 
-  with_it = times.filter_map(time => time)
-  _ = times.remove(step)
-  without = times.filter_map(time => time)
+  roast = Roast(unlisted, light)
+  with_it = recipe.keyframes.filter_map(it => roast.fired_at(it.id))
+  without = recipe.keyframes.filter(it => it.id != id).filter_map(it => roast.fired_at(it.id))
   expect with_it == with_it.sorted() or without != without.sorted()
 }
