@@ -1,6 +1,7 @@
 // Turns a moment in one batch's roast back into a cue, so that a step can be dragged along the
 // timeline, or tied to something else while it stays where it is.
 import ./cue { Cue, Degrees, Second }
+import ./findings { Kind, findings }
 import ./order { find_jumps }
 import ./recipe { Recipe }
 import ./roast { Roast }
@@ -90,6 +91,15 @@ pub fn tied_to_beans(roast: Roast) -> Recipe {
       none => tied.get(step) is some(none)
     }
   }
+
+  // Nor does it have more findings of any kind. The harm to rule out is a lost all-clear.
+  spec had = findings(roast)
+  spec has = findings(Roast(result, roast.batch))
+  claim result == roast.recipe or every kind: Kind {
+    has.count(finding => finding.kind == kind) <= had.count(finding => finding.kind == kind)
+  }
+
+  claim result == roast.recipe or if had.is_empty() { has.is_empty() }
 
   var recipe = roast.recipe
   for (step, cue) in bean_cues(roast) {
