@@ -1,7 +1,7 @@
 // Turns a moment in one batch's roast back into a cue, so that a step can be dragged along the
 // timeline, or tied to something else while it stays where it is.
 import ./cue { Cue, Degrees, Second }
-import ./findings { Kind, findings }
+import ./findings { Finding, Kind, findings }
 import ./order { find_jumps }
 import ./recipe { Recipe }
 import ./roast { Roast }
@@ -101,16 +101,31 @@ pub fn tied_to_beans(roast: Roast) -> Recipe {
 
   claim result == roast.recipe or if had.is_empty() { has.is_empty() }
 
+  allowed = findings(roast)
   var recipe = roast.recipe
   for (step, cue) in bean_cues(roast) {
     invariant recipe == roast.recipe or keeps_timing(roast, Roast(recipe, roast.batch))
+    invariant recipe == roast.recipe or is_no_worse(allowed, findings(Roast(recipe, roast.batch)))
 
     var trial = recipe
     trial.set_cue(step, cue)
-    if keeps_timing(roast, Roast(trial, roast.batch)) { recipe = trial }
+    tried = Roast(trial, roast.batch)
+    if keeps_timing(roast, tried) and is_no_worse(allowed, findings(tried)) { recipe = trial }
   }
 
   recipe
+}
+
+fn is_no_worse(before: [Finding], after: [Finding]) -> Bool {
+  claim result == every kind: Kind {
+    after.count(finding => finding.kind == kind) <= before.count(finding => finding.kind == kind)
+  }
+
+  claim if result and before.is_empty() { after.is_empty() }
+
+  // Any finding is counted under its own kind.
+  prove after.is_empty() or after.count(it => it.kind == after[0].kind) > 0
+  Kind.all.all(kind => after.count(it => it.kind == kind) <= before.count(it => it.kind == kind))
 }
 
 fn keeps_timing(roast: Roast, trial: Roast) -> Bool {

@@ -91,6 +91,12 @@ test "tying a recipe to the beans gives that batch no more findings of any kind"
   for kind, count in after { expect count <= before[kind] }
 }
 
+test "a tie may bring back a finding that the batch had before the press" {
+  // The first tie parts the two keyframes, and the second has one overridden again.
+  roast = Roast(recipe_of([(:time(180), :heat, 50), (:time(180), :heat, 30)], :time(303)), light)
+  expect tied_to_beans(roast).cues() == [131, 131, 158].map(degrees => Cue.temperature(degrees))
+}
+
 test "each step of a sound recipe is tied to the beans, whichever batch is followed" {
   for batch in first_plan.batches {
     expect tied_to_beans(Roast(examples.recipes[2], batch)).cues().all(cue => cue is not :time(_))
