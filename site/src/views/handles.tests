@@ -52,6 +52,19 @@ test "Escape gives up a drag, and a click only chooses" {
   expect tab.value("Beans at") == "180" and tab.is_disabled("Undo")
 }
 
+test "leaving the tab gives up a drag" {
+  tab = open_wide()
+  lift_first_step(tab, 199, 45)
+  expect tab.is_visible("Step 1: Air to 45% at 3:19")
+  tab.hide()
+  tab.show()
+  point(tab, ".lane-air", 317, 45)
+  expect tab.is_visible("Step 1: Air to 45% at 2:00") and tab.is_disabled("Undo")
+  expect tab.texts(css(".results tr:has(.batch-1) :is(th, td)"))[4] == "9:36"
+  tab.press("a")
+  expect tab.count(css(".lane .handle")) == 7
+}
+
 test "a touch that the browser takes over changes nothing" {
   tab = open_blank_tab()
   tab.add_touch_screen()
