@@ -35,6 +35,16 @@ task end_stale_drag {
   if held.plan != bench.saved_plan or held.batch != bench.followed.batch.id { cancel() }
 }
 
+task end_abandoned_drag {
+  run while @is_dragging
+
+  await wait_for_leaving()
+  cancel()
+}
+
+// A button that's let go in another tab or window may never be reported to this one.
+pub fn wait_for_leaving() { await Window.wait_for(["blur", "visibilitychange"]) }
+
 pub fn begin(id: StepId, event: PointerEvent) {
   if event.button != 0 or (@drag is some(held) and held.pointer != event.id) { return }
   cancel()

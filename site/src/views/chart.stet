@@ -5,6 +5,7 @@ import ../rules/roast { Roast }
 import ../rules/stalls { find_stalls }
 import ../state/axis
 import ../state/bench
+import ../state/dragging
 import ../state/playback
 import ../state/steps
 import ./drawing { MinuteLines, Plot, points }
@@ -30,6 +31,13 @@ pub view Chart() {
   var is_scrubbing = false
 
   fn scrub(event: PointerEvent) { playback.seek(axis.seconds_in(event.x, event.width)) }
+
+  task end_abandoned_scrub {
+    run while @is_scrubbing
+
+    await dragging.wait_for_leaving()
+    @is_scrubbing = false
+  }
 
   <div
     class="track chart"
