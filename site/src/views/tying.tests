@@ -26,6 +26,10 @@ fn new_recipe(changes: [(Int, Control, Int)]) -> Recipe {
   recipe
 }
 
+fn messages(tab: BrowserTab) -> List<Text> {
+  tab.texts(css(".toast")).map(text => text.replace(" ×", ""))
+}
+
 fn roast_time(tab: BrowserTab) -> Text {
   tab.texts(css(".results tr:has(.batch-1) :is(th, td)"))[4]
 }
@@ -49,4 +53,28 @@ test "a step stays on the clock if tying it would stall the beans" {
   expect tab.texts(cues) == ["at 124 °C", "at 148 °C", "at 8:20", "at first crack + 1:30"]
   expect tab.is_visible("1 step stays on the clock, to keep La Loma's timing.")
   expect tab.is_visible(css("#findings-1 .clear")) and roast_time(tab) == "14:41"
+}
+
+test "a step that has no milestone of the beans' is counted among those that stay" {
+  tab = open_with(new_recipe([(0, :air, 40), (215, :heat, 70), (400, :heat, 55), (495, :heat, 35)]))
+  tab.click("Tie all to the beans")
+  expect tab.texts(cues)
+    == ["at 0:00", "at 131 °C", "at 166 °C", "at 8:15", "at first crack + 1:30"]
+  expect messages(tab) == ["2 steps stay on the clock, to keep La Loma's timing."]
+}
+
+test "the steps that stay while the beans cool are counted, with the drop" {
+  var recipe = recipes[2]
+  recipe.keyframes[1].level = 10
+  tab = open_with(recipe)
+  tab.click("Tie all to the beans")
+  expect tab.texts(cues)[3..] == ["at 6:30", "at 7:30", "at 8:00", "at 9:15"]
+  expect messages(tab) == ["4 steps stay on the clock, to keep La Loma's timing."]
+}
+
+test "there's no message when every step is tied" {
+  tab = open_with(recipes[2])
+  tab.click("Tie all to the beans")
+  expect tab.texts(cues).count(cue => cue.contains("°C") or cue.contains("crack")) == 7
+  expect messages(tab) == []
 }
