@@ -1,9 +1,11 @@
 // What "Tie all to the beans" ties, and what it says of the rest.
 import json
+import random
 import test_tabs { BrowserTab, css, open_blank_tab }
 import ../rules/examples { first_plan, recipes }
 import ../rules/plan { Plan }
 import ../rules/recipe { Control, Keyframe, Recipe }
+import ../rules/samples { draw_mixed_roast }
 
 with test_tabs
 
@@ -77,4 +79,19 @@ test "there's no message when every step is tied" {
   tab.click("Tie all to the beans")
   expect tab.texts(cues).count(cue => cue.contains("°C") or cue.contains("crack")) == 7
   expect messages(tab) == []
+}
+
+test "the message counts the rows that are on the clock, for any recipe" (seed: u64) {
+  var chance = random.new(seed)
+  tab = open_with(draw_mixed_roast(edit chance).recipe)
+  if tab.is_disabled("Tie all to the beans") { return }
+  tab.click("Tie all to the beans")
+
+  expected: List<Text> = match tab.texts(cues).count(cue => cue[3].is_digit() and cue.has(':')) {
+    0 => []
+    1 => ["1 step stays on the clock, to keep La Loma's timing."]
+    left => ["{left} steps stay on the clock, to keep La Loma's timing."]
+  }
+
+  expect messages(tab) == expected
 }
