@@ -3,7 +3,7 @@ import widgets/toasts
 import ../rules/cue { Cue, Second }
 import ../rules/editing { StepId, holding_level, step_of, with_keyframe }
 import ../rules/recipe { Control, Keyframe, Percent, Recipe, most_keyframes }
-import ../rules/retime { bean_cues, tied_to_beans }
+import ../rules/retime { tied_to_beans }
 import ./bench
 import ./playback
 
@@ -45,7 +45,7 @@ pub fn add_at_playhead(control: Control) {
 pub fn tie_to_beans() {
   roast = bench.followed
   recipe = tied_to_beans(roast)
-  left = bean_cues(roast).count(((step, cue)) => recipe.cues()[step] != cue)
+  left = recipe.cues().count(cue => cue is :time(_))
   if left > 0 {
     stay = left.with_noun("step stays", "steps stay")
     toasts.show("{stay} on the clock, to keep {roast.batch.name}'s timing.")
