@@ -1,8 +1,8 @@
 import json
-import test_tabs { css, open_blank_tab, open_tab, role }
+import test_tabs { css, open_tab, role }
 import ./rules/examples { first_plan, recipes }
 import ./rules/recipe { Recipe }
-import ./views/actions { open_file }
+import ./views/actions { enter, load, open_file, open_with }
 
 with test_tabs
 
@@ -41,8 +41,7 @@ test "random use never breaks the page" {
 test "the page fits a phone, even with the last drop's handle at the edge" {
   tab = open_tab("/")
   tab.resize(360, 740)
-  tab.click("Recipes")
-  tab.click("Too gentle")
+  load(tab, "Too gentle")
   tab.click("Río Claro")
   tab.click("Step 1: Air to 55% at 120 °C")
   expect not tab.overflows_horizontally(css("html"))
@@ -52,8 +51,7 @@ test "the page fits a phone when a batch is named by a long lot code" {
   tab = open_tab("/")
   tab.resize(360, 740)
   tab.click("Edit Alto Sol")
-  tab.type("Batch name", "COOP_SAN_IGNACIO_LOTE_2027_01_MUESTRA_12")
-  tab.press("enter")
+  enter(tab, "Batch name", "COOP_SAN_IGNACIO_LOTE_2027_01_MUESTRA_12")
   expect not tab.overflows_horizontally(css("html"))
 }
 
@@ -62,9 +60,7 @@ test "no name that's allowed spills out of its panel, at any width" {
   plan.recipe = Recipe { ..recipes[2], name: "W".repeat(40), heat: 100, drop: :time(500) }
   for edit batch in plan.batches { batch.name = "{batch.id}{"W".repeat(39)}" }
 
-  tab = open_blank_tab()
-  tab.store(:local, "plan", json.encode(plan))
-  tab.visit("/")
+  tab = open_with(plan)
   tab.click("Step 1: Air to 45% at 2:00")
   for width in [320, 360, 700, 1200, 1600] {
     tab.resize(width, 800)
@@ -79,9 +75,7 @@ test "a verdict that names a batch fits the page, at any width" {
   plan.recipe.drop = :time(10)
   plan.batches[0].name = "W".repeat(40)
 
-  tab = open_blank_tab()
-  tab.store(:local, "plan", json.encode(plan))
-  tab.visit("/")
+  tab = open_with(plan)
   expect tab.has_text(css(".verdict"), "{plan.batches[0].name} never cracks")
   for width in [320, 360, 700, 1200, 1600] {
     tab.resize(width, 800)
@@ -104,8 +98,7 @@ test "a long name stays inside its toast, at any width" {
 test "the widest step fits its row, and the longest time its field, at any width" {
   tab = open_tab("/")
   tab.click("Step 6: Air to 80% at first crack + 0:30")
-  tab.type("Delay", "20:00")
-  tab.press("enter")
+  enter(tab, "Delay", "20:00")
   for width in [320, 360, 700, 1200, 1600] {
     tab.resize(width, 800)
     for part in ["Delay", css(".summary")] { expect not tab.overflows_horizontally(part) }

@@ -1,7 +1,6 @@
 // Reads back all that the page reports of a plan, and compares it with a plain model.
-import json
 import random
-import test_tabs { BrowserTab, css, open_blank_tab }
+import test_tabs { BrowserTab, css }
 import ./rules/batch { Batch }
 import ./rules/cue { Cue }
 import ./rules/examples
@@ -12,15 +11,9 @@ import ./rules/recipe { Keyframe, Recipe }
 import ./rules/roast { Roast }
 import ./rules/samples { heavy, light, recipe_of }
 import ./rules/trims { Trims }
+import ./views/actions { open_with }
 
 with test_tabs
-
-fn open_with(plan: Plan) -> BrowserTab {
-  tab = open_blank_tab()
-  tab.store(:local, "plan", json.encode(plan))
-  tab.visit("/")
-  tab
-}
 
 // The cues are round numbers near those of real recipes, so that steps often share a milestone, and
 // fire in some batches but not in others.

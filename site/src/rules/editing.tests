@@ -1,8 +1,6 @@
 import random
-import ./samples { draw_mixed_roast, draw_roast, expect_well_listed, light, recipe_of }
+import ./samples { draw_mixed_roast, draw_roast, expect_well_listed, ids, light, recipe_of }
 import ./trims { Trims }
-
-fn ids(recipe: Recipe) -> List<Size> { recipe.keyframes.map(keyframe => keyframe.id) }
 
 const three =
   recipe_of([(:time(60), :air, 40), (:time(200), :air, 50), (:crack(0), :heat, 50)], :crack(60))

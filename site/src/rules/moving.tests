@@ -1,7 +1,7 @@
 import random
 import ./batch { Batch }
 import ./editing { in_firing_order }
-import ./samples { draw_mixed_roast, expect_well_listed, light, recipe_of }
+import ./samples { draw_mixed_roast, expect_well_listed, ids, light, recipe_of }
 
 test "a step lands where it's put, though it used to bend the curve there" {
   // With the heat off from 100 °C, the drawn curve is far too cool to say what 5:00 means.
@@ -41,8 +41,6 @@ test "a move changes no other step" (
   expect step == recipe.drop_step() or moved.drop == recipe.drop
   expect move.settled(moved).keyframes.size == recipe.keyframes.size
 }
-
-fn ids(recipe: Recipe) -> List<Size> { recipe.keyframes.map(keyframe => keyframe.id) }
 
 fn dragged(times: [Int], step: Size, to: Int) -> List<Size> {
   roast = Roast(recipe_of(times.map(at => (:time(at), :air, 50)), :time(400)), light)

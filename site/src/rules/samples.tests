@@ -16,6 +16,8 @@ pub fn recipe_of(changes: [(Cue, Control, Int)], drop: Cue) -> Recipe {
   Recipe { name: "Test", preheat: 200, heat: 80, air: 30, keyframes, drop }
 }
 
+pub fn ids(recipe: Recipe) -> List<Size> { recipe.keyframes.map(keyframe => keyframe.id) }
+
 // The steps are close together and the heat is often low, so the beans level off near their cues.
 pub fn draw_roast(edit chance: random.Rng) -> Roast {
   var changes = List<(Cue, Control, Int)>(), second = 180

@@ -1,9 +1,26 @@
 // Things that a person does on the page, for the tests that share them.
-import test_tabs { BrowserTab, css, wait }
+import json
+import test_tabs { BrowserTab, css, open_blank_tab, wait }
+import ../rules/plan { Plan }
+
+// Opens the page in a browser that has this text saved under this key.
+pub fn open_stored(key: Str, text: Str) -> BrowserTab {
+  tab = open_blank_tab()
+  tab.store(:local, key, text)
+  tab.visit("/")
+  tab
+}
+
+pub fn open_with(plan: Plan) -> BrowserTab { open_stored("plan", json.encode(plan)) }
 
 pub fn load(tab: BrowserTab, recipe: Str) {
   tab.click("Recipes")
   tab.click(recipe)
+}
+
+pub fn bring_back(tab: BrowserTab, name: Str) {
+  tab.click("Recipes")
+  tab.click(css("[aria-label=Earlier] .kept-name", text: name))
 }
 
 pub fn open_file(tab: BrowserTab, name: Str, contents: [u8]) {

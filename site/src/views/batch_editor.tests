@@ -1,4 +1,5 @@
-import test_tabs { BrowserTab, css, open_blank_tab, open_tab }
+import test_tabs { BrowserTab, css, open_tab }
+import ./actions { enter, open_stored, remove_batch }
 
 with test_tabs
 
@@ -6,18 +7,12 @@ const names = css(".follow")
 
 fn sample(tab: BrowserTab) -> Text { tab.texts(css(".batch-0 .sample")).join("") }
 
-fn weigh(tab: BrowserTab, grams: Str) {
-  tab.type("Weight", grams)
-  tab.press("enter")
-}
-
 test "a batch that's made like another roasts like it, and is kept after a reload" {
   tab = open_tab("/")
   tab.click("Edit Alto Sol")
-  weigh(tab, "420")
+  enter(tab, "Weight", "420")
   tab.type("Moisture slider", "125")
-  tab.type("Batch name", " Twin ")
-  tab.press("enter")
+  enter(tab, "Batch name", " Twin ")
   tab.reload()
   expect tab.texts(css(".results tbody tr"))[0]
     == "Twin 4:56 39% 6:08 48% 1:40 13% 12:44 201.5 °C Light 73"
@@ -27,10 +22,9 @@ test "a batch that's made like another roasts like it, and is kept after a reloa
 test "a weight or a name that won't do is refused, with the reason" {
   tab = open_tab("/")
   tab.click("Edit Alto Sol")
-  weigh(tab, "9000")
+  enter(tab, "Weight", "9000")
   expect tab.is_visible("Weight has to be from 100 to 600 g.") and tab.value("Weight") == "220"
-  tab.type("Batch name", "  ")
-  tab.press("enter")
+  enter(tab, "Batch name", "  ")
   expect tab.value("Batch name") == "Alto Sol" and tab.is_disabled("Undo")
 }
 
@@ -43,8 +37,7 @@ test "there can be from one batch to six" {
 
   expect tab.count(names) == 6 and not tab.is_visible("Add a batch")
   for name in ["Batch 6", "La Loma", "Batch 4", "Alto Sol", "Batch 5"] {
-    tab.click("Edit {name}")
-    tab.click("Remove this batch")
+    remove_batch(tab, name)
   }
 
   tab.click("Edit Río Claro")
@@ -55,8 +48,8 @@ test "there can be from one batch to six" {
 test "Undo and Redo go back and forth a change at a time" {
   tab = open_tab("/")
   tab.click("Edit Alto Sol")
-  weigh(tab, "250")
-  weigh(tab, "260")
+  enter(tab, "Weight", "250")
+  enter(tab, "Weight", "260")
   tab.press("escape")
   tab.click("Undo")
   expect sample(tab) == "250 g · 9.5% water"
@@ -69,25 +62,22 @@ test "Undo and Redo go back and forth a change at a time" {
 test "two tabs keep each other's changes, and neither can undo the other's" {
   (first, second) = (open_tab("/"), open_tab("/"))
   first.click("Edit Alto Sol")
-  weigh(first, "250")
+  enter(first, "Weight", "250")
   second.click("Add a batch")
   expect first.count(names) == 4 and sample(second) == "250 g · 9.5% water"
   expect first.is_disabled("Undo")
 }
 
 test "the page still opens if what was saved is damaged" {
-  tab = open_blank_tab()
-  tab.store(:local, "plan", `{"batches":[]}`)
-  tab.visit("/")
+  tab = open_stored("plan", `{"batches":[]}`)
   expect tab.texts(names) == ["Alto Sol", "La Loma", "Río Claro"]
 }
 
 test "a batch is still edited as itself once one before it has gone" {
   tab = open_tab("/")
-  tab.click("Edit Alto Sol")
-  tab.click("Remove this batch")
+  remove_batch(tab, "Alto Sol")
   tab.click("Edit La Loma")
-  weigh(tab, "333")
+  enter(tab, "Weight", "333")
   expect tab.texts(css(".sample")) == ["333 g · 11.0% water", "420 g · 12.5% water"]
 }
 

@@ -1,10 +1,10 @@
 import json
-import test_tabs { BrowserTab, css, open_blank_tab, open_tab, wait }
+import test_tabs { BrowserTab, css, open_tab, wait }
 import ../rules/batch { Batch }
 import ../rules/examples { first_plan }
 import ../rules/plan { Plan }
 import ../rules/recipe { Control, Keyframe, Recipe }
-import ./actions { enter, fit_to, load, open_file, remove_batch, shown_trims, trim }
+import ./actions { bring_back, enter, fit_to, load, open_file, open_with, remove_batch, shown_trims, trim }
 
 with test_tabs
 
@@ -97,8 +97,7 @@ test "fitted trims come back after a reload, from Earlier and from a download" {
 
   load(tab, "By the clock")
   expect shown_trims(tab) == ["", "", ""]
-  tab.click("Recipes")
-  tab.click(css(".kept-name", text: "House sample roast"))
+  bring_back(tab, "House sample roast")
   expect shown_trims(tab) == house_trims
 
   load(tab, "By the clock")
@@ -144,9 +143,7 @@ test "the page says that it's fitting six batches to the fullest recipe, and goe
     }),
   }
 
-  tab = open_blank_tab()
-  tab.store(:local, "plan", json.encode(plan))
-  tab.visit("/")
+  tab = open_with(plan)
   tab.click("Fit the others to Lot 1")
   tab.click("Lot 2")
   expect status(tab) == "Fitting…"

@@ -70,8 +70,7 @@ test "each label on an axis is where its value is" {
 
 test "the chart grows to hold a drum that's left at full heat" {
   tab = open_tab("/")
-  tab.click("Recipes")
-  tab.click("New recipe")
+  load(tab, "New recipe")
   tab.click("Charge")
   tab.type("First heat slider", "100")
 

@@ -6,7 +6,7 @@ import ../rules/examples { first_plan, recipes }
 import ../rules/plan { Plan }
 import ../rules/recipe { Keyframe, Recipe }
 import ../rules/trims { Trims }
-import ./actions { enter, load, open_file, shown_trims, trim }
+import ./actions { bring_back, enter, load, open_file, shown_trims, trim }
 
 with test_tabs
 
@@ -16,11 +16,6 @@ fn listed(tab: BrowserTab) -> List<Text> {
   names = tab.texts(css("[aria-label=Earlier] .kept-name"))
   tab.press("escape")
   names
-}
-
-fn choose(tab: BrowserTab, name: Str) {
-  tab.click("Recipes")
-  tab.click(css("[aria-label=Earlier] .kept-name", text: name))
 }
 
 fn lot(number: Int) -> Text {
@@ -40,7 +35,7 @@ test "a recipe that an example replaces can be brought back after a reload" {
   tab.reload()
   expect listed(tab) == ["Harvest 27"]
 
-  choose(tab, "Harvest 27")
+  bring_back(tab, "Harvest 27")
   expect tab.value("Recipe name") == "Harvest 27"
   expect tab.texts(css(".batch-0 .sample")) == ["250 g · 9.5% water"]
   expect listed(tab) == ["By the clock", "Harvest 27"]
@@ -60,7 +55,7 @@ test "an example clears the trims, even of its own recipe, and the plan that had
   expect shown_trims(tab) == ["Drum −20 °C", "", ""]
   tab.click("Redo")
   tab.reload()
-  choose(tab, "House sample roast")
+  bring_back(tab, "House sample roast")
   expect shown_trims(tab) == ["Drum −20 °C", "", ""]
 }
 
@@ -74,8 +69,8 @@ test "the ten newest plans that files replaced are kept, each once" {
   open_file(tab, "refused.json", "hello")
   expect listed(tab) == lots([11, 10, 9, 8, 7, 6, 5, 4, 3, 2]) and tab.is_disabled("Undo")
 
-  choose(tab, "Lot 5")
-  choose(tab, "Lot 12")
+  bring_back(tab, "Lot 5")
+  bring_back(tab, "Lot 12")
   expect listed(tab) == lots([5, 12, 11, 10, 9, 8, 7, 6, 4, 3])
 }
 
@@ -99,7 +94,7 @@ test "a plan is listed with when it was last replaced" {
 test "choosing the last of ten plans pushes that one off the list, and no other" {
   tab = open_tab("/")
   for number in 1..=11 { open_file(tab, "{number}.json", lot(number)) }
-  choose(tab, "Lot 1")
+  bring_back(tab, "Lot 1")
   expect tab.value("Recipe name") == "Lot 1"
   expect listed(tab) == lots([11, 10, 9, 8, 7, 6, 5, 4, 3, 2])
 }
@@ -136,7 +131,7 @@ fn replace_by(tab: BrowserTab, deed: Deed) {
   match deed {
     :example => load(tab, "Too gentle")
     :file => open_file(tab, "9.json", lot(9))
-    else => choose(tab, "House sample roast")
+    else => bring_back(tab, "House sample roast")
   }
 }
 

@@ -1,4 +1,5 @@
 import test_tabs { BrowserTab, css, open_tab }
+import ./actions { enter }
 
 with test_tabs
 
@@ -25,8 +26,7 @@ test "each setting takes its limits, and refuses what's past them" {
     tab.click(opener)
     for pair in values.chunks(2) {
       for typed in pair {
-        tab.type(field, typed)
-        tab.press("enter")
+        enter(tab, field, typed)
         expect tab.value(field) == pair[0]
       }
     }

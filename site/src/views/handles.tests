@@ -152,8 +152,7 @@ test "the keys change nothing during a drag" {
 test "a keyframe that never fires waits at the end of the followed roast" {
   tab = open_wide()
   tab.click("Step 3: Air to 60% at 5:30")
-  tab.type("Time", "11:00")
-  tab.press("enter")
+  enter(tab, "Time", "11:00")
   expect tab.texts(css(".handle.waiting")) == ["3"]
   expect tab.attribute("Move step 3", "data-tip") == "Air to 60% at 11:00, which never fires"
 
@@ -190,8 +189,7 @@ test "a level that's typed is kept when another keyframe is then dragged" {
 test "a keyframe that waits isn't made sooner by dragging it later" {
   tab = open_wide()
   tab.click("Step 3: Air to 60% at 5:30")
-  tab.type("Time", "11:00")
-  tab.press("enter")
+  enter(tab, "Time", "11:00")
   tab.hover("Move step 3")
   tab.pointer_down()
   point(tab, ".lane-air", 700, 60)

@@ -1,19 +1,12 @@
 import json
 import test_tabs { BrowserTab, css, open_blank_tab, open_tab }
 import ../rules/examples { first_plan }
-import ./actions { enter, load }
+import ./actions { enter, load, open_stored, open_with }
 
 with test_tabs
 
 const notice = css(".unread")
 const broken = `{"recipe":{"name":"Harvest 27"`
-
-fn open_with(key: Str, text: Str) -> BrowserTab {
-  tab = open_blank_tab()
-  tab.store(:local, key, text)
-  tab.visit("/")
-  tab
-}
 
 fn offered(tab: BrowserTab) -> List<u8> {
   tab.click("Download the saved text")
@@ -21,7 +14,7 @@ fn offered(tab: BrowserTab) -> List<u8> {
 }
 
 test "a saved plan that can't be read is offered as a file, even after an edit" {
-  tab = open_with("plan", broken)
+  tab = open_stored("plan", broken)
   expect tab.value("Recipe name") == "House sample roast" and tab.count(notice) == 1
   expect tab.has_text(notice, "Your saved plan couldn't be read")
   tab.click("Add heat")
@@ -30,11 +23,11 @@ test "a saved plan that can't be read is offered as a file, even after an edit" 
 
 test "a first visit has no notice, and nor does a plan that can be read" {
   expect open_tab("/", browser: "new").count(notice) == 0
-  expect open_with("plan", json.encode(first_plan)).count(notice) == 0
+  expect open_with(first_plan).count(notice) == 0
 }
 
 test "a plan that was saved before there were earlier ones still opens" {
-  tab = open_with(
+  tab = open_stored(
     "plan",
     `{"recipe":{"name":"Harvest 26","preheat":210,"heat":90,"air":30,"keyframes":[{"id":0,"cue":`
       + `{"time":120},"control":"air","level":45,"glide":30}],"drop":{"crack":100}},"batches":`
@@ -64,7 +57,7 @@ fn save_over(tab: BrowserTab) {
 test "whatever can't be read, and whenever it comes, every tab offers it until it's dismissed" {
   set_time_limit(120s)
   (key, text, is_open) = (each("plan", "earlier"), each(damaged_texts()), each(false, true))
-  tab = if is_open { open_tab("/") } else { open_with(key, text) }
+  tab = if is_open { open_tab("/") } else { open_stored(key, text) }
   if is_open { tab.store(:local, key, text) }
   expect offered(tab) == text.bytes
 
@@ -81,7 +74,7 @@ test "whatever can't be read, and whenever it comes, every tab offers it until i
 
 test "a notice that's dismissed stays away, unless the damage comes again" {
   key = each("plan", "earlier")
-  tab = open_with(key, broken)
+  tab = open_stored(key, broken)
   tab.click("Dismiss this notice")
   tab.reload()
   expect tab.count(notice) == 0 and tab.stored(:local, key) == broken
@@ -92,7 +85,7 @@ test "a notice that's dismissed stays away, unless the damage comes again" {
 }
 
 test "more damage doesn't take the place of a text that's still on offer" {
-  tab = open_with("plan", broken)
+  tab = open_stored("plan", broken)
   tab.store(:local, "plan", "second")
   save_over(tab)
   for text in [broken, "second"] {
@@ -122,13 +115,13 @@ test "damage that the tab never heard of is offered when a recipe is loaded over
 }
 
 test "the notice fits a phone" {
-  tab = open_with("plan", broken)
+  tab = open_stored("plan", broken)
   tab.resize(320, 600)
   expect not tab.overflows_horizontally(css("html")) and not tab.overflows_horizontally(notice)
 }
 
 test "the keys still work once the notice has gone" {
-  tab = open_with("plan", broken)
+  tab = open_stored("plan", broken)
   tab.press_in("Dismiss this notice", "enter")
   tab.press("h")
   expect tab.count(notice) == 0 and tab.count(css(".lane .handle")) == 7

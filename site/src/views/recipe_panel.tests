@@ -1,8 +1,7 @@
-import json
-import test_tabs { BrowserTab, css, open_blank_tab, open_tab }
+import test_tabs { css, open_tab }
 import ../rules/plan { Plan }
 import ../rules/samples { light, recipe_of }
-import ./actions { enter }
+import ./actions { enter, open_with }
 
 with test_tabs
 
@@ -135,9 +134,7 @@ test "tying all to the clock keeps the followed batch, and spoils the others" {
 
 test "a step that can't be tied to the beans stays on the clock, and the page says so" {
   marginal = recipe_of([(:time(330), :heat, 20)], :time(540))
-  tab = open_blank_tab()
-  tab.store(:local, "plan", json.encode(Plan { recipe: marginal, batches: [light] }))
-  tab.visit("/")
+  tab = open_with(Plan { recipe: marginal, batches: [light] })
   tab.click("Tie all to the beans")
   expect tab.is_visible("1 step stays on the clock, to keep Light's timing.")
   expect tab.is_visible("Step 1: Heat to 20% at 5:30")

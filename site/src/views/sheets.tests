@@ -1,7 +1,6 @@
-import json
-import test_tabs { BrowserTab, css, open_blank_tab, open_tab }
+import test_tabs { BrowserTab, css, open_tab }
 import ../rules/examples { first_plan }
-import ./actions { enter, fit_to, load, open_file, trim }
+import ./actions { enter, fit_to, load, open_file, open_with, trim }
 
 with test_tabs
 
@@ -124,9 +123,7 @@ test "the sheets and the tools above the timeline fit a phone, with the longest 
     (batch.trims.drum, batch.trims.heat) = (-40, 30)
   }
 
-  tab = open_blank_tab()
-  tab.store(:local, "plan", json.encode(plan))
-  tab.visit("/")
+  tab = open_with(plan)
   tab.resize(320, 600)
   for part in [css("html"), css(".fit"), css(".trims")] {
     expect not tab.overflows_horizontally(part)

@@ -1,5 +1,5 @@
 import test_tabs { css, open_blank_tab, open_tab }
-import ./actions { enter, open_file, shown_trims, trim }
+import ./actions { bring_back, enter, open_file, shown_trims, trim }
 
 with test_tabs
 
@@ -89,8 +89,7 @@ test "a plan that was saved, kept or downloaded before there were trims opens wi
   tab.visit("/")
   expect tab.value("Recipe name") == "Saved" and shown_trims(tab) == [""]
 
-  tab.click("Recipes")
-  tab.click(css(".kept-name", text: "Kept"))
+  bring_back(tab, "Kept")
   expect tab.value("Recipe name") == "Kept" and shown_trims(tab) == [""]
 
   open_file(tab, "old.json", old_plan("Downloaded"))

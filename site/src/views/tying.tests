@@ -1,22 +1,17 @@
 // What "Tie all to the beans" ties, and what it says of the rest.
-import json
 import random
-import test_tabs { BrowserTab, css, open_blank_tab }
+import test_tabs { BrowserTab, css }
 import ../rules/examples { first_plan, recipes }
 import ../rules/plan { Plan }
 import ../rules/recipe { Control, Keyframe, Recipe }
 import ../rules/samples { draw_mixed_roast }
+import ./actions { open_with }
 
 with test_tabs
 
 const cues = css(".step:has(.summary[aria-label^=Step]) small")
 
-fn open_with(recipe: Recipe) -> BrowserTab {
-  tab = open_blank_tab()
-  tab.store(:local, "plan", json.encode(Plan { ..first_plan, recipe }))
-  tab.visit("/")
-  tab
-}
+fn open_with_recipe(recipe: Recipe) -> BrowserTab { open_with(Plan { ..first_plan, recipe }) }
 
 // "New recipe", with keyframes that follow the clock.
 fn new_recipe(changes: [(Int, Control, Int)]) -> Recipe {
@@ -37,7 +32,7 @@ fn roast_time(tab: BrowserTab) -> Text {
 }
 
 test "a step stays on the clock if tying it would override another" {
-  tab = open_with(new_recipe([(445, :heat, 75), (450, :heat, 65)]))
+  tab = open_with_recipe(new_recipe([(445, :heat, 75), (450, :heat, 65)]))
   for _ in 0..2 {
     tab.click("Tie all to the beans")
     expect tab.texts(cues) == ["at 176 °C", "at 7:30", "at first crack + 1:30"]
@@ -50,7 +45,7 @@ test "a step stays on the clock if tying it would override another" {
 }
 
 test "a step stays on the clock if tying it would stall the beans" {
-  tab = open_with(new_recipe([(190, :heat, 85), (285, :heat, 35), (500, :heat, 60)]))
+  tab = open_with_recipe(new_recipe([(190, :heat, 85), (285, :heat, 35), (500, :heat, 60)]))
   tab.click("Tie all to the beans")
   expect tab.texts(cues) == ["at 124 °C", "at 148 °C", "at 8:20", "at first crack + 1:30"]
   expect tab.is_visible("1 step stays on the clock, to keep La Loma's timing.")
@@ -58,7 +53,9 @@ test "a step stays on the clock if tying it would stall the beans" {
 }
 
 test "a step that has no milestone of the beans' is counted among those that stay" {
-  tab = open_with(new_recipe([(0, :air, 40), (215, :heat, 70), (400, :heat, 55), (495, :heat, 35)]))
+  tab = open_with_recipe(new_recipe([
+    (0, :air, 40), (215, :heat, 70), (400, :heat, 55), (495, :heat, 35),
+  ]))
   tab.click("Tie all to the beans")
   expect tab.texts(cues)
     == ["at 0:00", "at 131 °C", "at 166 °C", "at 8:15", "at first crack + 1:30"]
@@ -68,14 +65,14 @@ test "a step that has no milestone of the beans' is counted among those that sta
 test "the steps that stay while the beans cool are counted, with the drop" {
   var recipe = recipes[2]
   recipe.keyframes[1].level = 10
-  tab = open_with(recipe)
+  tab = open_with_recipe(recipe)
   tab.click("Tie all to the beans")
   expect tab.texts(cues)[3..] == ["at 6:30", "at 7:30", "at 8:00", "at 9:15"]
   expect messages(tab) == ["4 steps stay on the clock, to keep La Loma's timing."]
 }
 
 test "there's no message when every step is tied" {
-  tab = open_with(recipes[2])
+  tab = open_with_recipe(recipes[2])
   tab.click("Tie all to the beans")
   expect tab.texts(cues).count(cue => cue.contains("°C") or cue.contains("crack")) == 7
   expect messages(tab) == []
@@ -83,7 +80,7 @@ test "there's no message when every step is tied" {
 
 test "the message counts the rows that are on the clock, for any recipe" (seed: u64) {
   var chance = random.new(seed)
-  tab = open_with(draw_mixed_roast(edit chance).recipe)
+  tab = open_with_recipe(draw_mixed_roast(edit chance).recipe)
   if tab.is_disabled("Tie all to the beans") { return }
   tab.click("Tie all to the beans")
 
