@@ -1,6 +1,6 @@
 import json
 import test_tabs { css, open_tab, role }
-import ./rules/examples { first_plan, recipes }
+import ./rules/examples { by_the_clock, first_plan }
 import ./rules/recipe { Recipe }
 import ./views/actions { enter, load, open_file, open_with }
 
@@ -57,7 +57,7 @@ test "the page fits a phone when a batch is named by a long lot code" {
 
 test "no name that's allowed spills out of its panel, at any width" {
   var plan = first_plan
-  plan.recipe = Recipe { ..recipes[2], name: "W".repeat(40), heat: 100, drop: :time(500) }
+  plan.recipe = Recipe { ..by_the_clock, name: "W".repeat(40), heat: 100, drop: :time(500) }
   for edit batch in plan.batches { batch.name = "{batch.id}{"W".repeat(39)}" }
 
   tab = open_with(plan)

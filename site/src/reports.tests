@@ -3,7 +3,7 @@ import random
 import test_tabs { BrowserTab, css }
 import ./rules/batch { Batch }
 import ./rules/cue { Cue }
-import ./rules/examples
+import ./rules/examples { by_the_clock, first_plan, recipes }
 import ./rules/findings { findings }
 import ./rules/model { Model, minutes }
 import ./rules/plan { Plan }
@@ -42,7 +42,7 @@ fn draw_plan(seed: u64, keyframe_count: Int, batch_count: Int, has_trims: Bool =
     batch.trims = Trims { drum: 5 * chance.below(17) - 40, heat: chance.below(61) - 30 }
   }
 
-  Plan { recipe: Recipe { ..examples.first_plan.recipe, keyframes, drop }, batches }
+  Plan { recipe: Recipe { ..first_plan.recipe, keyframes, drop }, batches }
 }
 
 fn draw_cue(edit chance: random.Rng, earliest: Int) -> Cue {
@@ -205,19 +205,19 @@ test "each example is reported for the smallest batch and the largest" {
     Batch { id: 1, name: "Small", grams: 100, moisture: 90 },
     Batch { id: 2, name: "Most", grams: 600, moisture: 150 },
   ]
-  for recipe in examples.recipes { expect_reports(Plan { recipe, batches }) }
+  for recipe in recipes { expect_reports(Plan { recipe, batches }) }
 }
 
 test "a drop at the very start, the very end or just after first crack is reported" {
   set_time_limit(120s)
-  plan = examples.first_plan
+  plan = first_plan
   for drop in [Cue.time(0), :time(1200), :crack(1)] {
     expect_reports(Plan { ..plan, recipe: Recipe { ..plan.recipe, drop } })
   }
 }
 
 test "batches that are three points apart match, and four don't" {
-  recipe = examples.recipes[2]
+  recipe = by_the_clock
   for (grams, spread) in [(320, 3), (326, 4)] {
     batches = [Batch { ..light, grams: 300 }, Batch { ..light, id: 1, grams }]
     colors = batches.map(batch => Model(recipe, batch).final_color())

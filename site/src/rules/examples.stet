@@ -4,7 +4,7 @@ import ./plan { Plan }
 import ./recipe { Keyframe, Recipe }
 
 // It's nearly right, and leaves a newcomer a stall and a muddled order to mend.
-const house = Recipe {
+pub const house = Recipe {
   name: "House sample roast",
   preheat: 210,
   heat: 90,
@@ -20,7 +20,7 @@ const house = Recipe {
   drop: :crack(100),
 }
 
-const by_the_beans = Recipe {
+pub const by_the_beans = Recipe {
   ..house,
   name: "By the beans",
   keyframes: [
@@ -33,7 +33,7 @@ const by_the_beans = Recipe {
   ],
 }
 
-const by_the_clock = Recipe {
+pub const by_the_clock = Recipe {
   ..house,
   name: "By the clock",
   keyframes: [
@@ -61,7 +61,7 @@ const too_gentle = Recipe {
   drop: :crack(90),
 }
 
-const blank = Recipe {
+pub const blank = Recipe {
   name: "New recipe",
   preheat: 200,
   heat: 75,

@@ -1,4 +1,4 @@
-import ./examples { first_plan, recipes }
+import ./examples { by_the_beans, by_the_clock, first_plan, house, recipes }
 import ./model { Model }
 import ./recipe { Recipe }
 import ./samples { light, recipe_of }
@@ -10,12 +10,12 @@ fn fit(recipe: Recipe, batch: Int, to: Int) -> (Int, Int)? {
 }
 
 test "the first plan's batches are fitted to each other" {
-  expect fit(recipes[0], 0, 1) == (-20, -5) and fit(recipes[0], 2, 1) == (20, 15)
-  expect fit(recipes[1], 0, 2) == (-35, -17) and fit(recipes[1], 1, 2) == (-15, -11)
+  expect fit(house, 0, 1) == (-20, -5) and fit(house, 2, 1) == (20, 15)
+  expect fit(by_the_beans, 0, 2) == (-35, -17) and fit(by_the_beans, 1, 2) == (-15, -11)
 }
 
 test "a drum trim that would change nothing isn't taken" {
-  expect fit(Recipe { ..recipes[1], preheat: 250 }, 2, 1) == (0, 17)
+  expect fit(Recipe { ..by_the_beans, preheat: 250 }, 2, 1) == (0, 17)
 }
 
 test "a batch's twin needs no trims, whatever it had" {
@@ -25,7 +25,7 @@ test "a batch's twin needs no trims, whatever it had" {
 
 test "a batch that can't crack in time has no fit" {
   heaviest = Batch { ..light, grams: 600, moisture: 150 }
-  expect closest_trims(Roast(recipes[2], first_plan.batches[1]), heaviest) is none
+  expect closest_trims(Roast(by_the_clock, first_plan.batches[1]), heaviest) is none
 }
 
 test "the fit is the one that the plain model finds" {

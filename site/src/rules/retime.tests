@@ -1,6 +1,6 @@
 import random
 import ./batch { Batch }
-import ./examples { first_plan }
+import ./examples { by_the_clock, first_plan }
 import ./model { Model }
 import ./order { find_jumps }
 import ./samples { draw_roast, light, recipe_of }
@@ -99,6 +99,6 @@ test "a tie may bring back a finding that the batch had before the press" {
 
 test "each step of a sound recipe is tied to the beans, whichever batch is followed" {
   for batch in first_plan.batches {
-    expect tied_to_beans(Roast(examples.recipes[2], batch)).cues().all(cue => cue is not :time(_))
+    expect tied_to_beans(Roast(by_the_clock, batch)).cues().all(cue => cue is not :time(_))
   }
 }

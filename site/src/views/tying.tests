@@ -1,7 +1,7 @@
 // What "Tie all to the beans" ties, and what it says of the rest.
 import random
 import test_tabs { BrowserTab, css }
-import ../rules/examples { first_plan, recipes }
+import ../rules/examples { blank, by_the_clock, first_plan }
 import ../rules/plan { Plan }
 import ../rules/recipe { Control, Keyframe, Recipe }
 import ../rules/samples { draw_mixed_roast }
@@ -15,7 +15,7 @@ fn open_with_recipe(recipe: Recipe) -> BrowserTab { open_with(Plan { ..first_pla
 
 // "New recipe", with keyframes that follow the clock.
 fn new_recipe(changes: [(Int, Control, Int)]) -> Recipe {
-  var recipe = recipes[4]
+  var recipe = blank
   for id, (second, control, level) in changes {
     recipe.keyframes.push(Keyframe { id, cue: :time(second), control, level, glide: 20 })
   }
@@ -63,7 +63,7 @@ test "a step that has no milestone of the beans' is counted among those that sta
 }
 
 test "the steps that stay while the beans cool are counted, with the drop" {
-  var recipe = recipes[2]
+  var recipe = by_the_clock
   recipe.keyframes[1].level = 10
   tab = open_with_recipe(recipe)
   tab.click("Tie all to the beans")
@@ -72,7 +72,7 @@ test "the steps that stay while the beans cool are counted, with the drop" {
 }
 
 test "there's no message when every step is tied" {
-  tab = open_with_recipe(recipes[2])
+  tab = open_with_recipe(by_the_clock)
   tab.click("Tie all to the beans")
   expect tab.texts(cues).count(cue => cue.contains("°C") or cue.contains("crack")) == 7
   expect messages(tab) == []
