@@ -1,6 +1,6 @@
-// Things that a person does on the page, for the tests that share them.
+// Things that a person does or reads on the page, for the tests that share them.
 import json
-import test_tabs { BrowserTab, css, open_blank_tab, wait }
+import test_tabs { BrowserTab, css, open_blank_tab, open_tab, wait }
 import ../rules/plan { Plan }
 
 // Opens the page in a browser that has this text saved under this key.
@@ -12,6 +12,12 @@ pub fn open_stored(key: Str, text: Str) -> BrowserTab {
 }
 
 pub fn open_with(plan: Plan) -> BrowserTab { open_stored("plan", json.encode(plan)) }
+
+pub fn open_wide() -> BrowserTab {
+  tab = open_tab("/")
+  tab.resize(1500, 1000)
+  tab
+}
 
 pub fn load(tab: BrowserTab, recipe: Str) {
   tab.click("Recipes")
@@ -57,3 +63,24 @@ pub fn fit_to(tab: BrowserTab, batch: Str) {
   tab.click("Fit the others to {batch}")
   wait(100ms)
 }
+
+// Points at a second and a level in a lane, whose axis is 14 minutes long.
+pub fn point(tab: BrowserTab, lane: Str, second: Int, level: Int) {
+  box = tab.bounding_box(css(lane))
+  tab.point_at(css(lane), box.width * F64(second) / 840.0, box.height * F64(100 - level) / 100.0)
+}
+
+pub fn lift_first_step(tab: BrowserTab, second: Int, level: Int) {
+  point(tab, ".lane-air", 120, 45)
+  tab.pointer_down()
+  point(tab, ".lane-air", 140, 45)
+  point(tab, ".lane-air", second, level)
+}
+
+// La Loma's, as the results have it.
+pub fn roast_time(tab: BrowserTab) -> Text {
+  tab.texts(css(".results tr:has(.batch-1) :is(th, td)"))[4]
+}
+
+// The time in each row of the recipe, beginning with the charge.
+pub const step_times = css(".step .when")

@@ -1,26 +1,7 @@
 import test_tabs { BrowserTab, css, open_blank_tab, open_tab }
-import ./actions { enter, load, trim }
+import ./actions { enter, lift_first_step, load, open_wide, point, trim }
 
 with test_tabs
-
-fn open_wide() -> BrowserTab {
-  tab = open_tab("/")
-  tab.resize(1500, 1000)
-  tab
-}
-
-// Points at a second and a level in a lane, whose axis is 14 minutes long.
-fn point(tab: BrowserTab, lane: Str, second: Int, level: Int) {
-  box = tab.bounding_box(css(lane))
-  tab.point_at(css(lane), box.width * F64(second) / 840.0, box.height * F64(100 - level) / 100.0)
-}
-
-fn lift_first_step(tab: BrowserTab, second: Int, level: Int) {
-  point(tab, ".lane-air", 120, 45)
-  tab.pointer_down()
-  point(tab, ".lane-air", 140, 45)
-  point(tab, ".lane-air", second, level)
-}
 
 test "a drag past other keyframes moves the step down the list, as one change" {
   tab = open_wide()
@@ -50,19 +31,6 @@ test "Escape gives up a drag, and a click only chooses" {
   expect tab.is_visible("Step 1: Air to 45% at 2:00")
   tab.click("Move step 4")
   expect tab.value("Beans at") == "180" and tab.is_disabled("Undo")
-}
-
-test "leaving the tab gives up a drag" {
-  tab = open_wide()
-  lift_first_step(tab, 199, 45)
-  expect tab.is_visible("Step 1: Air to 45% at 3:19")
-  tab.hide()
-  tab.show()
-  point(tab, ".lane-air", 317, 45)
-  expect tab.is_visible("Step 1: Air to 45% at 2:00") and tab.is_disabled("Undo")
-  expect tab.texts(css(".results tr:has(.batch-1) :is(th, td)"))[4] == "9:36"
-  tab.press("a")
-  expect tab.count(css(".lane .handle")) == 7
 }
 
 test "a touch that the browser takes over changes nothing" {

@@ -1,7 +1,33 @@
 // The page may never hear that a drag was let go, so none may outlast a visit to another tab.
 import test_tabs { BrowserTab, css, open_tab, wait }
+import ./actions { lift_first_step, open_wide, point, roast_time }
 
 with test_tabs
+
+test "leaving the tab gives up a drag" {
+  tab = open_wide()
+  lift_first_step(tab, 199, 45)
+  expect tab.is_visible("Step 1: Air to 45% at 3:19")
+  tab.hide()
+  tab.show()
+  point(tab, ".lane-air", 317, 45)
+  expect tab.is_visible("Step 1: Air to 45% at 2:00") and tab.is_disabled("Undo")
+  expect roast_time(tab) == "9:36"
+  tab.press("a")
+  expect tab.count(css(".lane .handle")) == 7
+}
+
+test "leaving the tab ends a scrub" {
+  tab = open_tab("/")
+  chart = css(".chart")
+  width = tab.bounding_box(chart).width
+  tab.point_at(chart, width / 2.0, 20.0)
+  tab.pointer_down()
+  tab.hide()
+  tab.show()
+  tab.point_at(chart, width / 4.0, 20.0)
+  expect tab.texts(css(".now")) == ["7:00"]
+}
 
 const plan_shown = css(".step :is(.what, .when), .results tbody tr, .ruler span")
 

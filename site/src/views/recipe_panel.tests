@@ -1,17 +1,14 @@
 import test_tabs { css, open_tab }
-import ../rules/plan { Plan }
-import ../rules/samples { light, recipe_of }
-import ./actions { enter, open_with }
+import ../rules/samples { light }
+import ./actions { enter, step_times }
 
 with test_tabs
 
-const times = css(".step .when")
-
 test "the steps have the followed batch's times, and light up as the playhead passes" {
   tab = open_tab("/")
-  expect tab.texts(times) == ["0:00", "2:00", "4:02", "5:30", "6:14", "7:56", "8:26", "9:36"]
+  expect tab.texts(step_times) == ["0:00", "2:00", "4:02", "5:30", "6:14", "7:56", "8:26", "9:36"]
   tab.click("Alto Sol")
-  expect tab.texts(times) == ["0:00", "2:00", "3:29", "5:30", "5:11", "6:17", "6:47", "7:57"]
+  expect tab.texts(step_times) == ["0:00", "2:00", "3:29", "5:30", "5:11", "6:17", "6:47", "7:57"]
   tab.type("Playhead", "311")
   expect tab.texts(css(".step.fired .number")) == ["1", "2", "4"]
 }
@@ -77,7 +74,7 @@ test "a keyframe is added at the playhead, changed and deleted" {
   enter(tab, "Glide", "0:00")
   expect tab.texts(css(".batch-1 .dials")) == ["Heat 40% · Air 45%"]
   tab.click("Delete step 3")
-  expect tab.texts(css(".batch-1 .dials")) == ["Heat 75% · Air 45%"] and tab.count(times) == 8
+  expect tab.texts(css(".batch-1 .dials")) == ["Heat 75% · Air 45%"] and tab.count(step_times) == 8
 }
 
 test "a temperature and a delay can be typed" {
@@ -118,33 +115,10 @@ test "reordering the list changes which batches are out of order" {
   expect [0, 1, 2].map(id => tab.count(css("#findings-{id} .finding-out_of_order"))) == [0, 1, 1]
 }
 
-test "tying all to the clock keeps the followed batch, and spoils the others" {
-  tab = open_tab("/")
-  tab.click("Tie all to the clock")
-  expect tab.texts(times) == ["0:00", "2:00", "4:02", "5:30", "6:14", "7:56", "8:26", "9:36"]
-  expect tab.texts(css("#findings-2 h4"))
-    == ["Never reaches first crack", "Stalls from 8:40 to 9:36"]
-  expect tab.is_disabled("Tie all to the clock")
-
-  tab.click("Tie all to the beans")
-  expect tab.is_visible("Step 7: Drop at first crack + 1:40")
-  expect tab.count(css(".finding-unreached, .finding-out_of_order")) == 0
-  expect tab.is_disabled("Tie all to the beans") and not tab.has_text(css("body"), "on the clock")
-}
-
-test "a step that can't be tied to the beans stays on the clock, and the page says so" {
-  marginal = recipe_of([(:time(330), :heat, 20)], :time(540))
-  tab = open_with(Plan { recipe: marginal, batches: [light] })
-  tab.click("Tie all to the beans")
-  expect tab.is_visible("1 step stays on the clock, to keep Light's timing.")
-  expect tab.is_visible("Step 1: Heat to 20% at 5:30")
-  expect tab.is_visible("Step 2: Drop at first crack + 0:17")
-}
-
 test "the steps can be listed as they fire in the followed batch" {
   tab = open_tab("/")
   expect not tab.is_visible("List the steps as they fire")
   tab.click("Alto Sol")
   tab.click("List the steps as they fire")
-  expect tab.texts(times) == ["0:00", "2:00", "3:29", "5:11", "5:30", "6:17", "6:47", "7:57"]
+  expect tab.texts(step_times) == ["0:00", "2:00", "3:29", "5:11", "5:30", "6:17", "6:47", "7:57"]
 }

@@ -85,23 +85,6 @@ test "a sheet has the trimmed levels, and the recipe keeps its own" {
   expect tab.texts(css("#sheet-2 li")) == ["Stalls from 7:50 to 8:34"]
 }
 
-test "tying a trimmed batch to the clock, or nudging its handle, writes no trim into the recipe" {
-  tab = open_tab("/")
-  fit_to(tab, "La Loma")
-  tab.click("Río Claro")
-  before = tab.texts(css(".results tbody tr"))[2]
-  tab.click("Tie all to the clock")
-  expect tab.texts(css(".results tbody tr"))[2] == before
-  expect tab.is_visible("Step 2: Heat to 75% at 4:04")
-  expect tab.texts(css(".results tr:has(.batch-1) td:is(:nth-child(4), :nth-child(5))"))
-    == ["1:45 18%", "9:39"]
-
-  tab.press_in("Move step 2", "up")
-  expect tab.is_visible("Step 2: Heat to 76% at 4:04")
-  tab.click("Roast sheets")
-  expect changes(tab, 2)[1] == "2, Heat to 91%, 4:04"
-}
-
 // A test can't read a color or a page break, so print a PDF to see those.
 test "the sheets print without the editor" {
   tab = open_tab("/")

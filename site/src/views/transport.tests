@@ -40,18 +40,6 @@ test "dragging over the chart scrubs, and hovering doesn't" {
   expect tab.texts(now) == ["0:00"]
 }
 
-test "leaving the tab ends a scrub" {
-  tab = open_tab("/")
-  chart = css(".chart")
-  width = tab.bounding_box(chart).width
-  tab.point_at(chart, width / 2.0, 20.0)
-  tab.pointer_down()
-  tab.hide()
-  tab.show()
-  tab.point_at(chart, width / 4.0, 20.0)
-  expect tab.texts(now) == ["7:00"]
-}
-
 test "each speed plays that many seconds in one" {
   tab = open_tab("/")
   for (speed, time) in [("10×", "0:10"), ("30×", "0:30"), ("60×", "1:00")] {

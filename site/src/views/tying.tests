@@ -1,11 +1,11 @@
-// What "Tie all to the beans" ties, and what it says of the rest.
+// What the two "Tie all" buttons tie, and what the page says of the rest.
 import random
-import test_tabs { BrowserTab, css }
+import test_tabs { BrowserTab, css, open_tab }
 import ../rules/examples { blank, by_the_clock, first_plan }
 import ../rules/plan { Plan }
 import ../rules/recipe { Control, Keyframe, Recipe }
-import ../rules/samples { draw_mixed_roast }
-import ./actions { open_with }
+import ../rules/samples { draw_mixed_roast, light, recipe_of }
+import ./actions { fit_to, open_with, roast_time, step_times }
 
 with test_tabs
 
@@ -27,8 +27,44 @@ fn messages(tab: BrowserTab) -> List<Text> {
   tab.texts(css(".toast")).map(text => text.replace(" ×", ""))
 }
 
-fn roast_time(tab: BrowserTab) -> Text {
-  tab.texts(css(".results tr:has(.batch-1) :is(th, td)"))[4]
+test "tying all to the clock keeps the followed batch, and spoils the others" {
+  tab = open_tab("/")
+  tab.click("Tie all to the clock")
+  expect tab.texts(step_times) == ["0:00", "2:00", "4:02", "5:30", "6:14", "7:56", "8:26", "9:36"]
+  expect tab.texts(css("#findings-2 h4"))
+    == ["Never reaches first crack", "Stalls from 8:40 to 9:36"]
+  expect tab.is_disabled("Tie all to the clock")
+
+  tab.click("Tie all to the beans")
+  expect tab.is_visible("Step 7: Drop at first crack + 1:40")
+  expect tab.count(css(".finding-unreached, .finding-out_of_order")) == 0
+  expect tab.is_disabled("Tie all to the beans") and not tab.has_text(css("body"), "on the clock")
+}
+
+test "tying a trimmed batch to the clock, or nudging its handle, writes no trim into the recipe" {
+  tab = open_tab("/")
+  fit_to(tab, "La Loma")
+  tab.click("Río Claro")
+  before = tab.texts(css(".results tbody tr"))[2]
+  tab.click("Tie all to the clock")
+  expect tab.texts(css(".results tbody tr"))[2] == before
+  expect tab.is_visible("Step 2: Heat to 75% at 4:04")
+  expect tab.texts(css(".results tr:has(.batch-1) td:is(:nth-child(4), :nth-child(5))"))
+    == ["1:45 18%", "9:39"]
+
+  tab.press_in("Move step 2", "up")
+  expect tab.is_visible("Step 2: Heat to 76% at 4:04")
+  tab.click("Roast sheets")
+  expect tab.texts(css("#sheet-2 tbody tr"))[1].starts_with("2 4:04 Heat to 91% 0:30 4:04 ")
+}
+
+test "a step that can't be tied to the beans stays on the clock, and the page says so" {
+  marginal = recipe_of([(:time(330), :heat, 20)], :time(540))
+  tab = open_with(Plan { recipe: marginal, batches: [light] })
+  tab.click("Tie all to the beans")
+  expect tab.is_visible("1 step stays on the clock, to keep Light's timing.")
+  expect tab.is_visible("Step 1: Heat to 20% at 5:30")
+  expect tab.is_visible("Step 2: Drop at first crack + 0:17")
 }
 
 test "a step stays on the clock if tying it would override another" {
