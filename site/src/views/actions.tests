@@ -39,6 +39,11 @@ pub fn enter(tab: BrowserTab, field: Str, text: Str) {
   tab.press("enter")
 }
 
+pub fn add_at(tab: BrowserTab, second: Int, button: Str) {
+  tab.type("Playhead", "{second}")
+  tab.click(button)
+}
+
 pub fn remove_batch(tab: BrowserTab, name: Str) {
   tab.click("Edit {name}")
   tab.click("Remove this batch")
@@ -84,3 +89,7 @@ pub fn roast_time(tab: BrowserTab) -> Text {
 
 // The time in each row of the recipe, beginning with the charge.
 pub const step_times = css(".step .when")
+
+pub fn has_style(tab: BrowserTab, target: Str, style: Str) -> Bool {
+  (tab.attribute(target, "style") else "").contains(style)
+}

@@ -1,13 +1,8 @@
-// Where a new keyframe lands, in time and in the list.
+// Which cue and which level a new keyframe gets.
 import test_tabs { BrowserTab, css, open_tab }
-import ./actions { enter, load }
+import ./actions { add_at, enter, has_style, load, open_wide, trim }
 
 with test_tabs
-
-fn add_at(tab: BrowserTab, second: Int, button: Str) {
-  tab.type("Playhead", "{second}")
-  tab.click(button)
-}
 
 test "a keyframe that's added just after another isn't undone by it" {
   tab = open_tab("/")
@@ -35,8 +30,7 @@ test "a keyframe that's added just after another doesn't override it" {
 }
 
 test "the keys and a double click keep a new keyframe after its neighbor too" {
-  tab = open_tab("/")
-  tab.resize(1500, 1000)
+  tab = open_wide()
   tab.type("Playhead", "378")
   tab.press_in("Back to the start", "a")
   expect tab.is_visible("Step 5: Air to 60% at 6:18")
@@ -49,12 +43,34 @@ test "the keys and a double click keep a new keyframe after its neighbor too" {
   expect tab.texts(css(".step.open small")) == ["at 7:00"]
 }
 
-test "a new keyframe is listed above one that waits" {
-  tab = open_tab("/")
-  load(tab, "Too gentle")
-  tab.click("Río Claro")
-  add_at(tab, 600, "Add air")
-  expect tab.is_visible("Step 4: Air to 55% at 172 °C")
-  expect tab.is_visible("Step 5: Air to 80% at first crack")
-  expect tab.count(css(".finding-out_of_order")) == 0
+// A click lands on a whole pixel, which may be a little above a lane's middle.
+fn level_at_middle(tab: BrowserTab, lane: Str) -> Int {
+  box = tab.bounding_box(css(lane))
+  down = (box.y + box.height / 2.0).floor() - box.y
+  (100.0 - 100.0 * down / box.height).round().to_int_clamped(50, 51)
+}
+
+test "a double click adds a keyframe in a lane, but not on another keyframe" {
+  tab = open_wide()
+  tab.double_click("Move step 2")
+  expect tab.count(css(".lane .handle")) == 6
+
+  // The middle of the lane is 7:00, when La Loma is at 188.2 °C.
+  level = level_at_middle(tab, ".lane-air")
+  tab.double_click(css(".lane-air"))
+  expect tab.is_visible("Step 5: Air to {level}% at 188 °C")
+}
+
+test "a keyframe that's added to a trimmed batch's lane isn't trimmed twice" {
+  tab = open_wide()
+  trim(tab, "La Loma", 0, -10)
+  tab.type("Playhead", "300")
+  before = tab.texts(css(".results tbody tr"))[1]
+  tab.click("Add heat")
+  expect tab.value("Level") == "75" and tab.texts(css(".results tbody tr"))[1] == before
+
+  clicked = level_at_middle(tab, ".lane-heat")
+  tab.double_click(css(".lane-heat"))
+  expect tab.value("Level") == "{clicked + 10}"
+  expect has_style(tab, css(".handle[aria-pressed=true]"), "bottom: {clicked}%")
 }

@@ -1,6 +1,6 @@
 // The figures in the page's tests were worked out by a separate program with the same heat model.
-import test_tabs { BrowserTab, css, open_tab }
-import ./actions { load }
+import test_tabs { css, open_tab }
+import ./actions { has_style, load }
 
 with test_tabs
 
@@ -29,10 +29,6 @@ test "first cracks and stalls are marked where they happen" {
   expect (tab.attribute(css(".crack.batch-1"), "style") else "").contains("left: 56.667%")
   stall = tab.attribute(css(".stall"), "points") else ""
   expect stall.starts_with("712,") and stall.ends_with("764,201.52")
-}
-
-fn has_style(tab: BrowserTab, target: Str, style: Str) -> Bool {
-  (tab.attribute(target, "style") else "").contains(style)
 }
 
 test "the playhead, the guides and the marks agree with the axes" {

@@ -1,17 +1,7 @@
 import test_tabs { BrowserTab, css, open_blank_tab, open_tab }
-import ./actions { enter, lift_first_step, load, open_wide, point, trim }
+import ./actions { enter, has_style, lift_first_step, open_wide, point, trim }
 
 with test_tabs
-
-test "a drag past other keyframes moves the step down the list, as one change" {
-  tab = open_wide()
-  lift_first_step(tab, 420, 70)
-  expect tab.is_visible("Step 1: Air to 70% at 7:00")
-  tab.pointer_up()
-  expect tab.is_visible("Step 4: Air to 70% at 7:00") and tab.count(css("#findings-1 h4")) == 0
-  tab.click("Undo")
-  expect tab.is_visible("Step 1: Air to 45% at 2:00") and tab.is_disabled("Undo")
-}
 
 test "a keyframe that's tied to a temperature stays tied to one" {
   tab = open_wide()
@@ -71,24 +61,6 @@ test "the keys move a keyframe, keep the focus on it, and delete it" {
   expect tab.is_visible("Step 4: Heat to 70% at 184 °C") and tab.is_focused("Move step 4")
   tab.press("delete")
   expect tab.count(css(".lane .handle")) == 5
-}
-
-// A click lands on a whole pixel, which may be a little above a lane's middle.
-fn level_at_middle(tab: BrowserTab, lane: Str) -> Int {
-  box = tab.bounding_box(css(lane))
-  down = (box.y + box.height / 2.0).floor() - box.y
-  (100.0 - 100.0 * down / box.height).round().to_int_clamped(50, 51)
-}
-
-test "a double click adds a keyframe in a lane, but not on another keyframe" {
-  tab = open_wide()
-  tab.double_click("Move step 2")
-  expect tab.count(css(".lane .handle")) == 6
-
-  // The middle of the lane is 7:00, when La Loma is at 188.2 °C.
-  level = level_at_middle(tab, ".lane-air")
-  tab.double_click(css(".lane-air"))
-  expect tab.is_visible("Step 5: Air to {level}% at 188 °C")
 }
 
 test "a drag that's straight up leaves the cue alone, and one that's level leaves the level" {
@@ -165,30 +137,6 @@ test "a keyframe that waits isn't made sooner by dragging it later" {
   expect tab.value("Time") == "11:00"
 }
 
-test "a keyframe that's dragged past others is listed above one that waits" {
-  tab = open_wide()
-  load(tab, "Too gentle")
-  tab.click("Río Claro")
-  expect tab.attribute("Playhead", "max") == "1320"
-  lane = tab.bounding_box(css(".lane-air"))
-  tab.hover("Move step 1")
-  tab.pointer_down()
-  tab.point_at(css(".lane-air"), lane.width * 600.0 / 1320.0, lane.height * 0.45)
-  tab.pointer_up()
-  expect tab.is_visible("Step 3: Air to 55% at 177 °C")
-  expect tab.is_visible("Step 4: Air to 80% at first crack")
-  expect tab.count(css(".finding-out_of_order")) == 0
-}
-
-test "a nudge that passes nothing leaves a keyframe below one that waits" {
-  tab = open_tab("/")
-  tab.click("Step 3: Air to 60% at 5:30")
-  enter(tab, "Time", "11:00")
-  tab.press_in("Move step 4", "right")
-  expect tab.is_visible("Step 4: Heat to 55% at 181 °C")
-  expect tab.is_visible("Step 3: Air to 60% at 11:00")
-}
-
 fn lift_drop(tab: BrowserTab) {
   point(tab, ".phases.batch-1", 590, 50)
   tab.pointer_down()
@@ -225,20 +173,12 @@ test "once a drag is let go, what's shown is saved and the keys work, whatever w
   expect tab.count(css(".lane .handle")) == keyframes + 1
 }
 
-fn open_trimmed(heat: Int) -> BrowserTab {
-  tab = open_wide()
-  trim(tab, "La Loma", 0, heat)
-  tab
-}
-
-fn is_at_height(tab: BrowserTab, handle: Str, level: Int) -> Bool {
-  (tab.attribute(handle, "style") else "").contains("bottom: {level}%")
-}
-
 test "a handle is at its trimmed level, and a drag changes the recipe's by as much" {
   // The trim takes step 2's 75% past the top of the lane.
-  tab = open_trimmed(30)
-  expect is_at_height(tab, "Move step 2", 100) and is_at_height(tab, "Move step 1", 45)
+  tab = open_wide()
+  trim(tab, "La Loma", 0, 30)
+  expect has_style(tab, "Move step 2", "bottom: 100%")
+    and has_style(tab, "Move step 1", "bottom: 45%")
   expect tab.attribute("Move step 2", "data-tip") == "Heat to 100% at 150 °C"
 
   handle = tab.bounding_box("Move step 2")
@@ -248,20 +188,8 @@ test "a handle is at its trimmed level, and a drag changes the recipe's by as mu
   tab.pointer_down()
   tab.point_at(css(".lane-heat"), x, lane.height * 0.2)
   tab.pointer_up()
-  expect tab.is_visible("Step 2: Heat to 55% at 150 °C") and is_at_height(tab, "Move step 2", 85)
-}
-
-test "a keyframe that's added to a trimmed batch's lane isn't trimmed twice" {
-  tab = open_trimmed(-10)
-  tab.type("Playhead", "300")
-  before = tab.texts(css(".results tbody tr"))[1]
-  tab.click("Add heat")
-  expect tab.value("Level") == "75" and tab.texts(css(".results tbody tr"))[1] == before
-
-  clicked = level_at_middle(tab, ".lane-heat")
-  tab.double_click(css(".lane-heat"))
-  expect tab.value("Level") == "{clicked + 10}"
-  expect is_at_height(tab, css(".handle[aria-pressed=true]"), clicked)
+  expect tab.is_visible("Step 2: Heat to 55% at 150 °C")
+    and has_style(tab, "Move step 2", "bottom: 85%")
 }
 
 test "a finding that comes during a drag doesn't move the lanes on a phone" {

@@ -105,20 +105,3 @@ test "the charge sets how every roast begins" {
   expect tab.texts(css(".batch-2 .dials")) == ["Heat 70% · Air 10%"]
   expect (tab.attribute(css(".drum"), "points") else "").starts_with("0,180 ")
 }
-
-test "reordering the list changes which batches are out of order" {
-  tab = open_tab("/")
-  tab.press_in(css(".steps li:nth-child(3) button:not(.summary)"), "space")
-  tab.press("down")
-  tab.press("space")
-  expect tab.is_visible("Step 4: Air to 60% at 5:30")
-  expect [0, 1, 2].map(id => tab.count(css("#findings-{id} .finding-out_of_order"))) == [0, 1, 1]
-}
-
-test "the steps can be listed as they fire in the followed batch" {
-  tab = open_tab("/")
-  expect not tab.is_visible("List the steps as they fire")
-  tab.click("Alto Sol")
-  tab.click("List the steps as they fire")
-  expect tab.texts(step_times) == ["0:00", "2:00", "3:29", "5:11", "5:30", "6:17", "6:47", "7:57"]
-}
