@@ -69,6 +69,16 @@ test "a new keyframe is listed where it fires, and not under one that waits" (se
   }
 }
 
+test "a new keyframe stays below one that waited, if its own place in the list lets that fire" {
+  // At the end of the list it would have the last word at 0:00, and keep the heat off.
+  recipe = recipe_of(
+    [(:temperature(170), :air, 50), (:time(300), :air, 40), (:time(0), :heat, 100)],
+    :time(400),
+  )
+  (added, _) = with_keyframe(Roast(recipe, light), :heat, 0, 0)
+  expect ids(added) == [0, 3, 1, 2] and Roast(added, light).fired_at(0) is not none
+}
+
 test "a keyframe that's added after the drop fires with it" {
   (recipe, _) = with_keyframe(Roast(three, light), :heat, 1200, 70)
   expect recipe.keyframes[3].cue == :crack(60)

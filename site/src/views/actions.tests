@@ -90,6 +90,8 @@ pub fn roast_time(tab: BrowserTab) -> Text {
 // The time in each row of the recipe, beginning with the charge.
 pub const step_times = css(".step .when")
 
+pub const step_cues = css(".step:has(.summary[aria-label^=Step]) small")
+
 pub fn has_style(tab: BrowserTab, target: Str, style: Str) -> Bool {
   (tab.attribute(target, "style") else "").contains(style)
 }

@@ -1,5 +1,7 @@
 import test_tabs { BrowserTab, css, open_blank_tab, open_tab }
-import ./actions { enter, has_style, lift_first_step, open_wide, point, trim }
+import ./actions {
+  enter, has_style, lift_first_step, load, open_wide, point, roast_time, step_times, trim,
+}
 
 with test_tabs
 
@@ -61,6 +63,18 @@ test "the keys move a keyframe, keep the focus on it, and delete it" {
   expect tab.is_visible("Step 4: Heat to 70% at 184 °C") and tab.is_focused("Move step 4")
   tab.press("delete")
   expect tab.count(css(".lane .handle")) == 5
+}
+
+test "the keys move the drop along, but can't raise, lower or delete it" {
+  tab = open_tab("/")
+  page = tab.texts(css(".step .what, .results tbody tr"))
+  for key in ["up", "down", "delete"] {
+    tab.press_in("Move step 7", key)
+    expect tab.texts(css(".step .what, .results tbody tr")) == page and tab.is_disabled("Undo")
+  }
+
+  tab.press("shift+left")
+  expect tab.is_visible("Step 7: Drop at first crack + 1:15") and roast_time(tab) == "9:11"
 }
 
 test "a drag that's straight up leaves the cue alone, and one that's level leaves the level" {
@@ -135,6 +149,20 @@ test "a keyframe that waits isn't made sooner by dragging it later" {
   point(tab, ".lane-air", 700, 60)
   tab.pointer_up()
   expect tab.value("Time") == "11:00"
+}
+
+test "a keyframe that waits on a crack that never comes can't be dragged into the roast" {
+  tab = open_wide()
+  load(tab, "Too gentle")
+  tab.click("Río Claro")
+  lane = tab.bounding_box(css(".lane-air"))
+  tab.hover("Move step 4")
+  tab.pointer_down()
+  tab.point_at(css(".lane-air"), lane.width * 600.0 / 1320.0, lane.height * 0.2)
+  tab.pointer_up()
+  expect tab.is_visible("Step 4: Air to 80% at first crack") and tab.texts(step_times)[4] == "never"
+  tab.click("Undo")
+  expect tab.value("Recipe name") == "House sample roast"
 }
 
 fn lift_drop(tab: BrowserTab) {

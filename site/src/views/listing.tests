@@ -1,6 +1,6 @@
 // Where a keyframe is listed in the recipe, once it's added, moved or sorted.
 import test_tabs { css, open_tab }
-import ./actions { add_at, enter, lift_first_step, load, open_wide, step_times }
+import ./actions { add_at, enter, lift_first_step, load, open_wide, step_cues, step_times }
 
 with test_tabs
 
@@ -63,4 +63,45 @@ test "the steps can be listed as they fire in the followed batch" {
   tab.click("Alto Sol")
   tab.click("List the steps as they fire")
   expect tab.texts(step_times) == ["0:00", "2:00", "3:29", "5:11", "5:30", "6:17", "6:47", "7:57"]
+}
+
+test "a new keyframe, among others that are out of order, goes above the first that fires after it" {
+  tab = open_tab("/")
+  tab.click("Alto Sol")
+  expect tab.texts(step_times)[3..5] == ["5:30", "5:11"]
+  add_at(tab, 320, "Add heat")
+  expect tab.is_visible("Step 3: Heat to 71% at 182 °C")
+  expect tab.is_visible("Step 4: Air to 60% at 5:30")
+  expect tab.is_visible("Step 5: Heat to 55% at 180 °C")
+}
+
+test "a step that's tied to something else stays where it's listed, until the steps are sorted" {
+  tab = open_tab("/")
+  tab.click("Step 1: Air to 45% at 2:00")
+  tab.click("First crack")
+  expect tab.is_visible("Step 1: Air to 45% at first crack")
+  expect tab.texts(css("#findings-1 h4")) == [2, 3, 4].map(step => "Step {step} fires out of order")
+
+  tab.click("List the steps as they fire")
+  expect tab.is_visible("Step 4: Air to 45% at first crack")
+  expect tab.is_visible("Step 5: Heat to 35% at first crack")
+  expect tab.texts(step_times)[4..6] == ["7:40", "7:40"]
+  expect tab.is_visible(css("#findings-1 .clear"))
+}
+
+test "sorting lists a keyframe that waits last of all, above the drop" {
+  tab = open_tab("/")
+  tab.click("Step 1: Air to 45% at 2:00")
+  enter(tab, "Time", "11:00")
+  tab.click("Alto Sol")
+  tab.click("List the steps as they fire")
+  expect tab.texts(step_cues) == [
+    "at 150 °C",
+    "at 180 °C",
+    "at 5:30",
+    "at first crack",
+    "at first crack + 0:30",
+    "at 11:00",
+    "at first crack + 1:40",
+  ]
 }

@@ -112,6 +112,26 @@ test "batches that burn can't be compared" {
   expect_verdict(tab, "warning", "The batches can't be compared: Alto Sol burns.")
 }
 
+test "batches match until the second in which one burns" {
+  tab = open_tab("/")
+  load(tab, "New recipe")
+  remove_batch(tab, "Río Claro")
+  tab.click("Edit Alto Sol")
+  enter(tab, "Weight", "300")
+  enter(tab, "Moisture", "11")
+  tab.press("escape")
+  tab.click("Step 1: Drop at first crack + 1:30")
+  tab.click("Clock")
+  enter(tab, "Time", "13:03")
+  expect tab.texts(colors) == ["Dark 95", "Dark 95"]
+  expect tab.count(css(".finding.clear")) == 2 and is_match(tab)
+
+  enter(tab, "Time", "13:04")
+  expect tab.texts(colors) == ["Burnt 96", "Burnt 96"]
+  expect tab.texts(titles) == ["Burns at 13:04", "Burns at 13:04"]
+  expect_verdict(tab, "warning", "The batches can't be compared: Alto Sol burns.")
+}
+
 test "batches that are cut off can't be compared" {
   tab = open_new_recipe("55")
   tab.click("Temperature")
@@ -170,4 +190,19 @@ test "a keyframe that fires with the drop is reported, and one a second sooner i
 
   enter(tab, "Delay", "0:31")
   expect tab.count(css(".finding.clear")) == 3
+}
+
+test "beans that are dropped as they yellow have reached 150 °C, and a second sooner they haven't" {
+  tab = open_tab("/")
+  (row, found) = (css(".results tr:has(.batch-1)"), css("#findings-1 h4"))
+  tab.click("Step 7: Drop at first crack + 1:40")
+  tab.click("Clock")
+  enter(tab, "Time", "4:01")
+  expect tab.texts(row)[0].starts_with("La Loma 4:01 100% 0:00 0% 0:00 0% 4:01 149.9 °C")
+  expect tab.texts(found).first() == "Never reaches 150 °C"
+
+  enter(tab, "Time", "4:02")
+  expect tab.texts(row)[0].starts_with("La Loma 4:02 100% 0:00 0% 0:00 0% 4:02 150.1 °C")
+  expect not tab.texts(found).has("Never reaches 150 °C")
+  expect tab.texts(found).last() == "Step 2 fires with the drop"
 }

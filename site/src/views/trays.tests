@@ -1,4 +1,5 @@
-import test_tabs { css, open_tab }
+import test_tabs { BrowserTab, css, open_tab }
+import ./actions { remove_batch, step_times }
 
 with test_tabs
 
@@ -46,4 +47,27 @@ test "choosing a tray follows that batch on the timeline" {
   tab.click("Río Claro")
   expect tab.texts(css(".follow[aria-pressed=true]")) == ["Río Claro"]
   expect (tab.attribute(css(".drum"), "points") else "").contains(" 300,238.74 ")
+}
+
+fn expect_followed(tab: BrowserTab, id: Int, name: Text) {
+  expect tab.texts(css(".follow[aria-pressed=true]")) == [name]
+  for part in [
+    ".tray.followed",
+    ".curve.followed",
+    ".lane-heat .followed",
+    ".lane-air .followed",
+    ".phases:has(.handle)",
+  ] {
+    expect tab.count(css(part)) == 1 and tab.count(css("{part}.batch-{id}")) == 1
+  }
+}
+
+test "the first batch is followed in place of one that's removed, until Undo brings that back" {
+  tab = open_tab("/")
+  remove_batch(tab, "La Loma")
+  expect_followed(tab, 0, "Alto Sol")
+  expect tab.texts(step_times)[2] == "3:29"
+  tab.click("Undo")
+  expect_followed(tab, 1, "La Loma")
+  expect tab.texts(step_times)[2] == "4:02"
 }

@@ -5,11 +5,9 @@ import ../rules/examples { blank, by_the_clock, first_plan }
 import ../rules/plan { Plan }
 import ../rules/recipe { Control, Keyframe, Recipe }
 import ../rules/samples { draw_mixed_roast, light, recipe_of }
-import ./actions { fit_to, open_with, roast_time, step_times }
+import ./actions { fit_to, open_with, roast_time, step_cues, step_times }
 
 with test_tabs
-
-const cues = css(".step:has(.summary[aria-label^=Step]) small")
 
 fn open_with_recipe(recipe: Recipe) -> BrowserTab { open_with(Plan { ..first_plan, recipe }) }
 
@@ -71,7 +69,7 @@ test "a step stays on the clock if tying it would override another" {
   tab = open_with_recipe(new_recipe([(445, :heat, 75), (450, :heat, 65)]))
   for _ in 0..2 {
     tab.click("Tie all to the beans")
-    expect tab.texts(cues) == ["at 176 °C", "at 7:30", "at first crack + 1:30"]
+    expect tab.texts(step_cues) == ["at 176 °C", "at 7:30", "at first crack + 1:30"]
     expect tab.is_visible("1 step stays on the clock, to keep La Loma's timing.")
     expect tab.is_visible(css("#findings-1 .clear")) and roast_time(tab) == "11:01"
   }
@@ -83,7 +81,7 @@ test "a step stays on the clock if tying it would override another" {
 test "a step stays on the clock if tying it would stall the beans" {
   tab = open_with_recipe(new_recipe([(190, :heat, 85), (285, :heat, 35), (500, :heat, 60)]))
   tab.click("Tie all to the beans")
-  expect tab.texts(cues) == ["at 124 °C", "at 148 °C", "at 8:20", "at first crack + 1:30"]
+  expect tab.texts(step_cues) == ["at 124 °C", "at 148 °C", "at 8:20", "at first crack + 1:30"]
   expect tab.is_visible("1 step stays on the clock, to keep La Loma's timing.")
   expect tab.is_visible(css("#findings-1 .clear")) and roast_time(tab) == "14:41"
 }
@@ -93,7 +91,7 @@ test "a step that has no milestone of the beans' is counted among those that sta
     (0, :air, 40), (215, :heat, 70), (400, :heat, 55), (495, :heat, 35),
   ]))
   tab.click("Tie all to the beans")
-  expect tab.texts(cues)
+  expect tab.texts(step_cues)
     == ["at 0:00", "at 131 °C", "at 166 °C", "at 8:15", "at first crack + 1:30"]
   expect messages(tab) == ["2 steps stay on the clock, to keep La Loma's timing."]
 }
@@ -103,14 +101,14 @@ test "the steps that stay while the beans cool are counted, with the drop" {
   recipe.keyframes[1].level = 10
   tab = open_with_recipe(recipe)
   tab.click("Tie all to the beans")
-  expect tab.texts(cues)[3..] == ["at 6:30", "at 7:30", "at 8:00", "at 9:15"]
+  expect tab.texts(step_cues)[3..] == ["at 6:30", "at 7:30", "at 8:00", "at 9:15"]
   expect messages(tab) == ["4 steps stay on the clock, to keep La Loma's timing."]
 }
 
 test "there's no message when every step is tied" {
   tab = open_with_recipe(by_the_clock)
   tab.click("Tie all to the beans")
-  expect tab.texts(cues).count(cue => cue.contains("°C") or cue.contains("crack")) == 7
+  expect tab.texts(step_cues).count(cue => cue.contains("°C") or cue.contains("crack")) == 7
   expect messages(tab) == []
 }
 
@@ -120,7 +118,8 @@ test "the message counts the rows that are on the clock, for any recipe" (seed: 
   if tab.is_disabled("Tie all to the beans") { return }
   tab.click("Tie all to the beans")
 
-  expected: List<Text> = match tab.texts(cues).count(cue => cue[3].is_digit() and cue.has(':')) {
+  expected: List<Text> = match tab.texts(step_cues)
+      .count(cue => cue[3].is_digit() and cue.has(':')) {
     0 => []
     1 => ["1 step stays on the clock, to keep La Loma's timing."]
     left => ["{left} steps stay on the clock, to keep La Loma's timing."]
