@@ -8,10 +8,12 @@ import ./actions { load, open_file, remove_batch }
 
 with test_tabs
 
-test "a recipe that follows the beans gives matching batches, and one by the clock doesn't" {
+test "batches that follow the beans differ in roast time, and those on the clock in color" {
   tab = open_tab("/")
   load(tab, "By the beans")
   expect tab.count(css(".finding.clear")) == 3
+  expect tab.texts(css(".results .verdict")) == ["The batches differ, with roast times 3:42 apart."]
+
   load(tab, "By the clock")
   expect tab.texts(css(".results td:last-child")) == ["Dark 91", "Light 73", "Cinnamon 55"]
   expect tab.texts(css(".results .verdict"))
