@@ -5,7 +5,7 @@ import ./rules/batch { Batch }
 import ./rules/cue { Cue }
 import ./rules/examples { by_the_clock, first_plan, recipes }
 import ./rules/findings { findings }
-import ./rules/model { Model, minutes }
+import ./rules/model { Entry, Model, minutes }
 import ./rules/plan { Plan }
 import ./rules/recipe { Keyframe, Recipe }
 import ./rules/roast { Roast }
@@ -70,7 +70,7 @@ fn expect_reports(plan: Plan) {
   expect_steps(tab, plan, models)
   expect_verdict(tab, models)
   expect tab.count(css(".chart .stall"))
-    == models.flat_map(model => model.report()).count(line => line.starts_with("Stalls"))
+    == models.flat_map(model => model.report()).count(entry => entry.kind == :stall)
 
   tab.click("Roast sheets")
   for i, batch in plan.batches { expect_sheet(tab, batch, models[i], 1) }
@@ -89,17 +89,16 @@ fn expect_sheet(tab: BrowserTab, batch: Batch, model: Model, grain: Int) {
   expect tab.texts(css("#sheet-{batch.id} .ending dd"))[..5]
       .map(fact => Text(if fact.ends_with("%") { fact.cut(' ').0 } else { fact }))
     == model.sheet_ending(grain)
-  expect tab.texts(css("#sheet-{batch.id} li"))
-    == model.report().filter(line => not line.contains(": "))
+  expect tab.texts(css("#sheet-{batch.id} li")) == model.report().map(entry => entry.title)
 }
 
-fn expect_findings(tab: BrowserTab, roast: Roast, report: List<Text>) {
+fn expect_findings(tab: BrowserTab, roast: Roast, report: List<Entry>) {
   id = roast.batch.id
-  expect tab.texts(css("#findings-{id} :is(h4, li)")) == report
+  expect tab.texts(css("#findings-{id} :is(h4, li)"))
+    == report.flat_map(entry => [entry.title] + entry.steps)
   expect tab.is_visible(css("#findings-{id} .clear")) == report.is_empty()
-
-  count = report.count(line => not line.contains(": "))  // That leaves just the titles.
-  expect tab.texts(css(".tray.batch-{id} .problems")) == if count == 0 { [] } else { ["{count}"] }
+  expect tab.texts(css(".tray.batch-{id} .problems"))
+    == if report.is_empty() { [] } else { ["{report.size}"] }
 
   // The rules' own tests say what these sentences should be.
   expect tab.texts(css("#findings-{id} h4 + p")) == findings(roast).map(finding => finding.detail)

@@ -151,8 +151,12 @@ fn Model.order(self, step: Int) -> Text {
   "{start} {keyframe.control.label} to {level}% {minutes(keyframe.glide)}"
 }
 
-// Each finding's title, followed by the steps that it lists.
-pub fn Model.report(self) -> List<Text> {
+pub type Trouble = unreached | out_of_order | wasted | stall | burnt
+
+// A finding, with a line for each step that it lists.
+pub data Entry { kind: Trouble, title: Text, steps: List<Text> = [] }
+
+pub fn Model.report(self) -> List<Entry> {
   @unreached() + @jumps() + @wasted() + @stalls() + @burning()
 }
 
@@ -161,40 +165,42 @@ fn Model.step_name(self, step: Int) -> Text {
   "Step {step + 1}: {change} at {cue_name(@cue(step))}"
 }
 
-fn Model.unreached(self) -> List<Text> {
+fn Model.unreached(self) -> List<Entry> {
   has_cracked = @comes_at(:crack(0)) is not none
   awaited = @steps().map(step => match @cue(step) {
     :crack(_) if not has_cracked => Cue.crack(0)
     else => @cue(step)
   })
 
-  var lines = List<Text>()
+  var entries = List<Entry>()
   for milestone in Set.of([Cue.temperature(150), Cue.crack(0)] + awaited) {
     if @comes_at(milestone) is not none { continue }
-    lines.push("Never reaches {cue_name(milestone)}")
-    lines += @steps().filter(step => awaited[step] == milestone).map(step => @step_name(step))
+    steps = @steps().filter(step => awaited[step] == milestone).map(step => @step_name(step))
+    entries.push(Entry { kind: :unreached, title: "Never reaches {cue_name(milestone)}", steps })
   }
 
-  lines
+  entries
 }
 
-fn Model.jumps(self) -> List<Text> {
-  var lines = List<Text>()
+fn Model.jumps(self) -> List<Entry> {
+  var entries = List<Entry>()
   for step in @steps() {
     passed = @steps().filter(other => @passes(step, other))
-    if not passed.is_empty() { lines.push("Step {step + 1} fires out of order") }
-    for other in passed {
+    if passed.is_empty() { continue }
+    steps = passed.map(other => {
       time = minutes(@fires_at(other) else panic("a step that's passed fires"))
       suffix = if @cue(other) is :time(_) { "" } else { ", which comes at {time}" }
-      lines.push(@step_name(other) + suffix)
-    }
+      @step_name(other) + suffix
+    })
+
+    entries.push(Entry { kind: :out_of_order, title: "Step {step + 1} fires out of order", steps })
   }
 
-  lines
+  entries
 }
 
-fn Model.wasted(self) -> List<Text> {
-  var lines = List<Text>()
+fn Model.wasted(self) -> List<Entry> {
+  var entries = List<Entry>()
   for step, keyframe in @recipe.keyframes {
     second = @fires_at(step) else continue
     rivals = @steps().filter(
@@ -203,25 +209,29 @@ fn Model.wasted(self) -> List<Text> {
         and @fires_at(other) == second
     )
     if @comes_at(@recipe.drop) == second {
-      lines.push("Step {step + 1} fires with the drop")
+      entries.push(Entry { kind: :wasted, title: "Step {step + 1} fires with the drop" })
     } else if rivals.max() is some(lowest) {
-      lines += ["Step {step + 1} is overridden", @step_name(lowest)]
+      steps: List<Text> = [@step_name(lowest)]
+      entries.push(Entry { kind: :wasted, title: "Step {step + 1} is overridden", steps })
     }
   }
 
-  lines
+  entries
 }
 
-fn Model.stalls(self) -> List<Text> {
+fn Model.stalls(self) -> List<Entry> {
   slow = List
     .filled_by(max(@end() - 29, 0), start => start)
     .filter(start => @beans[start + 30] - @beans[start] < 100)
   starts = slow.filter(start => not slow.any(other => start - 60 <= other < start))
   lasts = slow.filter(start => not slow.any(other => start < other <= start + 60))
-  List.filled_by(starts.size, i => "Stalls from {minutes(starts[i])} to {minutes(lasts[i] + 30)}")
+  List.filled_by(starts.size, i => Entry {
+    kind: :stall,
+    title: "Stalls from {minutes(starts[i])} to {minutes(lasts[i] + 30)}",
+  })
 }
 
-fn Model.burning(self) -> List<Text> {
+fn Model.burning(self) -> List<Entry> {
   second = @colors.find_where(color => color > 95) else return []
-  ["Burns at {minutes(second)}"]
+  [Entry { kind: :burnt, title: "Burns at {minutes(second)}" }]
 }

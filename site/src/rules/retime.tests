@@ -1,7 +1,7 @@
 import random
 import ./batch { Batch }
 import ./examples { by_the_clock, first_plan }
-import ./model { Model }
+import ./model { Model, Trouble }
 import ./order { find_jumps }
 import ./samples { draw_roast, light, recipe_of }
 
@@ -75,20 +75,14 @@ test "tying a recipe to the beans keeps that batch's timing and order" (seed: u6
   }
 }
 
-// How many findings of each kind the plain model reports.
-fn tally(recipe: Recipe) -> List<Int> {
-  titles = Model(recipe, light).report().filter(line => not line.contains(": "))
-  having = ["Never reaches", "out of order", "overridden", "with the drop", "Stalls", "Burns"].map(
-    words => Int(titles.count(title => title.contains(words)))
-  )
-  [having[0], having[1], having[2] + having[3], having[4], having[5]]
-}
-
 test "tying a recipe to the beans gives that batch no more findings of any kind" (seed: u64) {
   var chance = random.new(seed)
   roast = draw_roast(edit chance)
-  (before, after) = (tally(roast.recipe), tally(tied_to_beans(roast)))
-  for kind, count in after { expect count <= before[kind] }
+  before = Model(roast.recipe, light).report()
+  after = Model(tied_to_beans(roast), light).report()
+  for kind in Trouble.all {
+    expect after.count(entry => entry.kind == kind) <= before.count(entry => entry.kind == kind)
+  }
 }
 
 test "a tie may bring back a finding that the batch had before the press" {
