@@ -36,9 +36,7 @@ test "there can be from one batch to six" {
   }
 
   expect tab.count(names) == 6 and not tab.is_visible("Add a batch")
-  for name in ["Batch 6", "La Loma", "Batch 4", "Alto Sol", "Batch 5"] {
-    remove_batch(tab, name)
-  }
+  for name in ["Batch 6", "La Loma", "Batch 4", "Alto Sol", "Batch 5"] { remove_batch(tab, name) }
 
   tab.click("Edit Río Claro")
   expect tab.is_disabled("Remove this batch")

@@ -4,7 +4,9 @@ import ../rules/batch { Batch }
 import ../rules/examples { first_plan }
 import ../rules/plan { Plan }
 import ../rules/recipe { Control, Keyframe, Recipe }
-import ./actions { bring_back, enter, fit_to, load, open_file, open_with, remove_batch, shown_trims, trim }
+import ./actions {
+  bring_back, enter, fit_to, load, open_file, open_with, remove_batch, shown_trims, trim,
+}
 
 with test_tabs
 

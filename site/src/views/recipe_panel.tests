@@ -1,5 +1,4 @@
 import test_tabs { css, open_tab }
-import ../rules/samples { light }
 import ./actions { enter, step_times }
 
 with test_tabs
