@@ -1,7 +1,7 @@
 // Changes to a recipe's list of keyframes.
 import ./batch { Batch }
 import ./cue { Cue, Second, moment }
-import ./order { find_jumps, is_in_a_jump }
+import ./order { is_out_of_order, turn_of }
 import ./recipe { Control, Keyframe, Percent, Recipe }
 import ./retime { natural_cue, reached_at }
 import ./roast { Roast }
@@ -84,12 +84,6 @@ pub fn holding_level(roast: Roast, control: Control, second: Second) -> Percent 
   roast.batch.trims.recipe_level(control, roast.at(second).level(control), latest)
 }
 
-pub fn is_out_of_order(roast: Roast, step: Size) -> Bool {
-  claim result == is_in_a_jump(roast.log.fired_at, step)
-
-  find_jumps(roast.log.fired_at).any(jump => jump.step == step or jump.passed.has(step))
-}
-
 // Whether two recipes differ in nothing but the order of their keyframes.
 pub spec fn is_reordered(a: Recipe, b: Recipe) -> Bool {
   is_permutation(a.keyframes, b.keyframes) and a == Recipe { ..b, keyframes: a.keyframes }
@@ -127,6 +121,6 @@ pub fn in_firing_order(roast: Roast) -> Recipe {
 
   steps = List
     .filled_by(roast.recipe.keyframes.size, step => step)
-    .sorted_by(step => roast.fired_at(step) else Int.max_value())
+    .sorted_by(step => turn_of(roast, step))
   Recipe { ..roast.recipe, keyframes: steps.map(step => roast.recipe.keyframes[step]) }
 }

@@ -1,4 +1,5 @@
 import random
+import ./order { find_jumps }
 import ./samples { draw_mixed_roast, draw_roast, expect_well_listed, ids, light, recipe_of }
 import ./trims { Trims }
 

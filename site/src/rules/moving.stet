@@ -1,6 +1,7 @@
 // What it does to a recipe to move one of its steps on a batch's timeline.
 import ./cue { Cue, Second, time_limit }
-import ./editing { is_out_of_order, is_reordered, move_above_waiting, move_into_order }
+import ./editing { is_reordered, move_above_waiting, move_into_order }
+import ./order { is_out_of_order, turn_of }
 import ./recipe { Recipe }
 import ./retime { anchor_of, cue_at }
 import ./roast { Roast }
@@ -66,12 +67,12 @@ pub fn Move.settled(self, take moved: Recipe) -> Recipe {
   moved
 }
 
-// The steps that fire before this one, or none if it waits. Those in one second go by the list.
+// The steps that fire before this one, or none if it waits.
 fn steps_ahead(roast: Roast, step: Size) -> List<Int>? {
-  second = try roast.fired_at(step)
+  if roast.fired_at(step) is none { return none }
   List
     .filled_by(roast.recipe.keyframes.size, other => other)
-    .filter(other => roast.fired_at(other) is some(fired) and (fired, other) < (second, step))
+    .filter(other => turn_of(roast, other) < turn_of(roast, step))
 }
 
 fn Move.changed(self, cue: Cue, percent: Int) -> Recipe {

@@ -1,6 +1,5 @@
 import random
 import ./batch { Batch }
-import ./editing { in_firing_order }
 import ./samples { draw_mixed_roast, expect_well_listed, ids, light, recipe_of }
 
 test "a step lands where it's put, though it used to bend the curve there" {
@@ -93,8 +92,7 @@ test "a change of level passes nothing, even if it lets a waiting keyframe fire"
 // The ids of the keyframes that fire ahead of this one, or none if it waits. In a drawn roast, a
 // keyframe's id is its step.
 fn ids_ahead(roast: Roast, step: Size) -> List<Size>? {
-  _ = try roast.fired_at(step)
-  turns = ids(in_firing_order(roast))
+  turns = firing_ids(roast.recipe, roast).sorted_by(id => roast.fired_at(id) else panic("it fires"))
   turns[..try turns.find(step)].sorted()
 }
 

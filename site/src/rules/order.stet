@@ -1,4 +1,12 @@
-// Finds the steps that fire before ones that the recipe lists above them.
+// The order in which a roast's steps fire, and the steps that fire before ones that the recipe
+// lists above them.
+import ./roast { Roast }
+
+// Steps take their turns by the second in which they fire, and within a second by the list. Those
+// that never fire wait until after all the rest.
+pub fn turn_of(roast: Roast, step: Size) -> (Int, Int) {
+  (roast.fired_at(step) else Int.max_value(), step)
+}
 
 // `step` fired sooner than each of the steps that it `passed`.
 pub data Jump { step: Size, passed: List<Size> }
@@ -46,6 +54,12 @@ pub fn find_jumps(fired_at: [Int?]) -> List<Jump> {
   }
 
   jumps
+}
+
+pub fn is_out_of_order(roast: Roast, step: Size) -> Bool {
+  claim result == is_in_a_jump(roast.log.fired_at, step)
+
+  find_jumps(roast.log.fired_at).any(jump => jump.step == step or jump.passed.has(step))
 }
 
 fn later_than(fired_at: [Int?], second: Int) -> List<Size> {

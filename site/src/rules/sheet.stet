@@ -1,6 +1,7 @@
 // The steps on a batch's sheet, for whoever runs the machine.
 import fields
 import ./cue { Cue, Hundredths, Second }
+import ./order { turn_of }
 import ./recipe { Keyframe }
 import ./roast { Roast }
 
@@ -22,7 +23,7 @@ pub fn sheet_lines(roast: Roast) -> List<Line> {
 
   List
     .filled_by(roast.recipe.keyframes.size + 1, step => line_for(roast, step))
-    .sorted_by(line => (line.firing?.second else Int.max_value(), line.step))
+    .sorted_by(line => turn_of(roast, line.step))
 }
 
 fn line_for(roast: Roast, step: Size) -> Line {

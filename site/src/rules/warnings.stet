@@ -1,7 +1,6 @@
 // What a step's row in the recipe warns of. It goes by every batch, and not just the followed one.
 import ./batch { Name }
-import ./editing { is_out_of_order }
-import ./order { is_in_a_jump }
+import ./order { is_in_a_jump, is_out_of_order }
 import ./roast { Roast }
 
 // Each names the batches in which that happens.
