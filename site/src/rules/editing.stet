@@ -1,7 +1,6 @@
-// Changes to a recipe's list of keyframes.
-import ./batch { Batch }
+// Finds a recipe's steps by their ids, and adds keyframes to it.
 import ./cue { Cue, Second, moment }
-import ./order { is_out_of_order, turn_of }
+import ./listing { relisted }
 import ./recipe { Control, Keyframe, Percent, Recipe }
 import ./retime { natural_cue, reached_at }
 import ./roast { Roast }
@@ -42,9 +41,7 @@ pub fn with_keyframe(
 
   cue = new_cue(roast, min(second, roast.duration()))
   recipe.keyframes.push(Keyframe { id, cue, control, level, glide: 20 })
-  step = move_into_order(edit recipe, recipe.keyframes.size - 1, roast.batch)
-  move_above_waiting(edit recipe, step, roast.batch)
-  (recipe, id)
+  (relisted(Roast(recipe, roast.batch), recipe.keyframes.size - 1), id)
 }
 
 // A whole degree may come a little before the chosen second. If that would take a new keyframe back
@@ -82,45 +79,4 @@ pub fn holding_level(roast: Roast, control: Control, second: Second) -> Percent 
   }
 
   roast.batch.trims.recipe_level(control, roast.at(second).level(control), latest)
-}
-
-// Whether two recipes differ in nothing but the order of their keyframes.
-pub spec fn is_reordered(a: Recipe, b: Recipe) -> Bool {
-  is_permutation(a.keyframes, b.keyframes) and a == Recipe { ..b, keyframes: a.keyframes }
-}
-
-// If a keyframe is out of order in this batch, moves it above the first that fires after it.
-// Returns where it's then listed.
-pub fn move_into_order(edit recipe: Recipe, step: Size, batch: Batch) -> Size {
-  claim is_reordered(recipe, old recipe)
-
-  roast = Roast(recipe, batch)
-  if not is_out_of_order(roast, step) { return step }
-
-  var times = roast.log.fired_at[..recipe.keyframes.size].map(fired => fired else -1)
-  second = times.remove(step)
-  place = times.find_where(other => other > second) else times.size
-  keyframe = recipe.keyframes.remove(step)
-  recipe.keyframes.insert(place, keyframe)
-  place
-}
-
-// Moves a keyframe above any that are directly above it and never fire in this batch. They wait at
-// the end of its roast, so it comes before them.
-pub fn move_above_waiting(edit recipe: Recipe, step: Size, batch: Batch) {
-  claim is_reordered(recipe, old recipe)
-
-  last_to_fire = Roast(recipe, batch).log.fired_at[..step].find_last_where(it => it is not none)
-  keyframe = recipe.keyframes.remove(step)
-  recipe.keyframes.insert(last_to_fire.map(other => other + 1) else 0, keyframe)
-}
-
-// Lists the keyframes as they fire in this roast, with those that never do at the end.
-pub fn in_firing_order(roast: Roast) -> Recipe {
-  claim is_reordered(result, roast.recipe)
-
-  steps = List
-    .filled_by(roast.recipe.keyframes.size, step => step)
-    .sorted_by(step => turn_of(roast, step))
-  Recipe { ..roast.recipe, keyframes: steps.map(step => roast.recipe.keyframes[step]) }
 }

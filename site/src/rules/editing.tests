@@ -1,16 +1,7 @@
 import random
-import ./order { find_jumps }
-import ./samples { draw_mixed_roast, draw_roast, expect_well_listed, ids, light, recipe_of }
+import ./samples { draw_roast, ids, light, recipe_of, three_keyframes }
 import ./trims { Trims }
-
-const three =
-  recipe_of([(:time(60), :air, 40), (:time(200), :air, 50), (:crack(0), :heat, 50)], :crack(60))
-
-test "a new keyframe goes among the others by when it fires" {
-  (recipe, id) = with_keyframe(Roast(three, light), :heat, 100, 70)
-  expect id == 3 and ids(recipe) == [0, 3, 1, 2]
-  expect recipe.keyframes[1].cue is :temperature(_)
-}
+import ./batch { Batch }
 
 fn firing_of(roast: Roast, id: Size) -> Second? {
   roast.fired_at(try step_of(roast.recipe, :keyframe(id)))
@@ -59,59 +50,16 @@ test "the drop doesn't hold a new keyframe to the clock" {
   expect recipe.keyframes[0].cue == :temperature(152)
 }
 
-test "a new keyframe is listed where it fires, and not under one that waits" (seed: u64) {
-  var chance = random.new(seed)
-  for _ in 0..5 {
-    roast = draw_mixed_roast(edit chance)
-    (recipe, id) = with_keyframe(roast, :heat, 10 * chance.below(60), 50 * chance.below(3))
-    expect recipe.keyframes.filter(keyframe => keyframe.id != id) == roast.recipe.keyframes
-    unlisted = Recipe { ..recipe, keyframes: recipe.keyframes.sorted_by(keyframe => keyframe.id) }
-    expect_well_listed(recipe, unlisted, id)
-  }
-}
-
-test "a new keyframe stays below one that waited, if its own place in the list lets that fire" {
-  // At the end of the list it would have the last word at 0:00, and keep the heat off.
-  recipe = recipe_of(
-    [(:temperature(170), :air, 50), (:time(300), :air, 40), (:time(0), :heat, 100)],
-    :time(400),
-  )
-  (added, _) = with_keyframe(Roast(recipe, light), :heat, 0, 0)
-  expect ids(added) == [0, 3, 1, 2] and Roast(added, light).fired_at(0) is not none
-}
-
 test "a keyframe that's added after the drop fires with it" {
-  (recipe, _) = with_keyframe(Roast(three, light), :heat, 1200, 70)
+  (recipe, _) = with_keyframe(Roast(three_keyframes, light), :heat, 1200, 70)
   expect recipe.keyframes[3].cue == :crack(60)
 }
 
-test "a keyframe that has been delayed moves down the list" {
-  var recipe = three
-  recipe.set_cue(0, :crack(10))
-  expect move_into_order(edit recipe, 0, light) == 2
-  expect ids(recipe) == [1, 2, 0]
-}
-
-test "sorting by a batch leaves nothing out of order in it" (recipe: Recipe, batch: Batch) {
-  roast = Roast(recipe, batch)
-  sorted = Roast(in_firing_order(roast), batch)
-  expect sorted.readings == roast.readings and find_jumps(sorted.log.fired_at) == []
-  expect ids(sorted.recipe).sorted() == ids(recipe).sorted()
-}
-
 test "a new keyframe takes a free id, though it's not the next" {
-  var recipe = three
+  var recipe = three_keyframes
   _ = recipe.keyframes.remove(0)
   (added, id) = with_keyframe(Roast(recipe, light), :air, 0, 70)
   expect id == 0 and ids(added) == [0, 1, 2]
-}
-
-test "sorting puts the keyframes that never fire last, and keeps ties as they were" {
-  recipe = recipe_of(
-    [(:time(900), :air, 1), (:time(50), :heat, 2), (:time(50), :heat, 3), (:time(9), :air, 4)],
-    :time(60),
-  )
-  expect ids(in_firing_order(Roast(recipe, light))) == [3, 1, 2, 0]
 }
 
 test "a keyframe that holds the heat has the recipe's level, even where a trim is held at a limit" {

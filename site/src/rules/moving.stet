@@ -1,7 +1,7 @@
 // What it does to a recipe to move one of its steps on a batch's timeline.
 import ./cue { Cue, Second, time_limit }
-import ./editing { is_reordered, move_above_waiting, move_into_order }
-import ./order { is_out_of_order, turn_of }
+import ./listing { has_new_turn, is_reordered, relisted }
+import ./order { is_out_of_order }
 import ./recipe { Recipe }
 import ./retime { anchor_of, cue_at }
 import ./roast { Roast }
@@ -51,28 +51,14 @@ pub fn Move.nudged(self, later: Int, higher: Int) -> Recipe {
 }
 
 // Someone who takes a keyframe past its neighbor, or brings it in from waiting, means it to come
-// there, so the list follows. One that was out of order already keeps its place among those that
-// fire, since they may be mending that.
+// there, so the list follows.
 pub fn Move.settled(self, take moved: Recipe) -> Recipe {
   claim is_reordered(result, old moved)
 
   if @step == moved.drop_step() { return moved }
-  batch = @roast.batch
-  ahead = steps_ahead(Roast(moved, batch), @step) else return moved
-  if steps_ahead(@roast, @step) == ahead { return moved }
-
-  var step = @step
-  if not is_out_of_order(@roast, step) { step = move_into_order(edit moved, step, batch) }
-  move_above_waiting(edit moved, step, batch)
-  moved
-}
-
-// The steps that fire before this one, or none if it waits.
-fn steps_ahead(roast: Roast, step: Size) -> List<Int>? {
-  if roast.fired_at(step) is none { return none }
-  List
-    .filled_by(roast.recipe.keyframes.size, other => other)
-    .filter(other => turn_of(roast, other) < turn_of(roast, step))
+  after = Roast(moved, @roast.batch)
+  if not has_new_turn(@roast, after, @step) { return moved }
+  relisted(after, @step, was_out_of_order: is_out_of_order(@roast, @step))
 }
 
 fn Move.changed(self, cue: Cue, percent: Int) -> Recipe {

@@ -1,6 +1,5 @@
-import random
 import ./batch { Batch }
-import ./samples { draw_mixed_roast, expect_well_listed, ids, light, recipe_of }
+import ./samples { light, recipe_of }
 
 test "a step lands where it's put, though it used to bend the curve there" {
   // With the heat off from 100 °C, the drawn curve is far too cool to say what 5:00 means.
@@ -39,88 +38,6 @@ test "a move changes no other step" (
 
   expect step == recipe.drop_step() or moved.drop == recipe.drop
   expect move.settled(moved).keyframes.size == recipe.keyframes.size
-}
-
-fn dragged(times: [Int], step: Size, to: Int) -> List<Size> {
-  roast = Roast(recipe_of(times.map(at => (:time(at), :air, 50)), :time(400)), light)
-  move = Move(roast, step)
-  ids(move.settled(move.by(to - times[step], 0)))
-}
-
-test "a keyframe moves in the list when it's taken past another, and not when it's level with it" {
-  expect dragged([100, 200, 300], 0, 201) == [1, 0, 2]
-  expect dragged([100, 200, 300], 0, 200) == [0, 1, 2]
-  expect dragged([100, 200, 300], 2, 99) == [2, 0, 1]
-  expect dragged([100, 200, 300], 2, 100) == [0, 2, 1]
-}
-
-test "a keyframe that was out of order already stays where it's listed" {
-  expect dragged([200, 100, 300], 0, 350) == [0, 1, 2]
-  expect dragged([200, 100, 300], 1, 50) == [0, 1, 2]
-}
-
-// In `dragged` the drop is at 400, so the keyframes at 900 wait.
-test "a keyframe that passes another goes above just those that would wait directly above it" {
-  expect dragged([100, 900, 200, 900, 900, 300], 0, 250) == [1, 2, 0, 3, 4, 5]
-  expect dragged([900, 100, 200], 2, 50) == [2, 0, 1]
-  expect dragged([200, 900, 100], 2, 250) == [0, 2, 1]
-  expect dragged([100, 900, 200], 2, 150) == [0, 1, 2]
-}
-
-test "a keyframe that's brought in from waiting goes above those that still wait" {
-  roast = Roast(recipe_of([100, 800, 900].map(at => (:time(at), :air, 50)), :time(400)), light)
-  move = Move(roast, 2)
-  expect ids(move.settled(move.by(-30, 0))) == [0, 2, 1]
-  expect ids(move.settled(move.nudged(-100, 0))) == [0, 2, 1]
-  expect ids(move.settled(move.nudged(-99, 0))) == [0, 1, 2]
-}
-
-test "a keyframe goes above one that it passes, though that one then never fires" {
-  recipe = recipe_of([(:temperature(170), :air, 50), (:time(390), :heat, 0)], :time(400))
-  move = Move(Roast(recipe, light), 1)
-  settled = move.settled(move.by(-330, 0))
-  expect ids(settled) == [1, 0] and Roast(settled, light).fired_at(1) is none
-}
-
-test "a change of level passes nothing, even if it lets a waiting keyframe fire" {
-  recipe = recipe_of([(:temperature(170), :air, 50), (:time(60), :heat, 0)], :time(400))
-  move = Move(Roast(recipe, light), 1)
-  settled = move.settled(move.by(0, 100))
-  expect ids(settled) == [0, 1] and Roast(settled, light).fired_at(0) is not none
-}
-
-// The ids of the keyframes that fire ahead of this one, or none if it waits. In a drawn roast, a
-// keyframe's id is its step.
-fn ids_ahead(roast: Roast, step: Size) -> List<Size>? {
-  turns = firing_ids(roast.recipe, roast).sorted_by(id => roast.fired_at(id) else panic("it fires"))
-  turns[..try turns.find(step)].sorted()
-}
-
-fn firing_ids(recipe: Recipe, roast: Roast) -> List<Size> {
-  ids(recipe).filter(id => roast.fired_at(id) is not none)
-}
-
-test "the list follows a keyframe just when it passes others or stops waiting" (seed: u64) {
-  var chance = random.new(seed)
-  for _ in 0..10 {
-    roast = draw_mixed_roast(edit chance)
-    step = chance.below(roast.recipe.keyframes.size)
-    move = Move(roast, step)
-    (far, higher) = (chance.below(21) - 10, 50 * chance.below(5) - 100)
-    moved = if chance.below(2) == 0 { move.by(20 * far, higher) } else { move.nudged(far, higher) }
-    (settled, after) = (move.settled(moved), Roast(moved, light))
-    expect ids(settled).filter(id => id != step) == ids(moved).filter(id => id != step)
-
-    if after.fired_at(step) is none or ids_ahead(after, step) == ids_ahead(roast, step) {
-      expect settled == moved
-    } else if is_out_of_order(roast, step) {
-      expect firing_ids(settled, after) == firing_ids(moved, after)
-      place = ids(settled).find(step) else panic("it's listed")
-      expect place == 0 or after.fired_at(ids(settled)[place - 1]) is not none
-    } else {
-      expect_well_listed(settled, moved, step)
-    }
-  }
 }
 
 test "a notch is five seconds or a degree, and stops at each cue's limits" {

@@ -16,6 +16,9 @@ pub fn recipe_of(changes: [(Cue, Control, Int)], drop: Cue) -> Recipe {
   Recipe { name: "Test", preheat: 200, heat: 80, air: 30, keyframes, drop }
 }
 
+pub const three_keyframes =
+  recipe_of([(:time(60), :air, 40), (:time(200), :air, 50), (:crack(0), :heat, 50)], :crack(60))
+
 pub fn ids(recipe: Recipe) -> List<Size> { recipe.keyframes.map(keyframe => keyframe.id) }
 
 // The steps are close together and the heat is often low, so the beans level off near their cues.
@@ -51,17 +54,4 @@ pub fn draw_mixed_roast(edit chance: random.Rng) -> Roast {
   }
 
   Roast(recipe_of(changes, :time(second + 20 * chance.below(10))), light)
-}
-
-// Expects of a keyframe that has been given a new place that none waits directly above it, and that
-// it's in order with the rest, if they're in order themselves. Order goes by how `unlisted` roasts,
-// which has the keyframe in its old place. A keyframe's id is its step there.
-pub fn expect_well_listed(recipe: Recipe, unlisted: Recipe, id: Size) {
-  step = recipe.keyframes.find_where(keyframe => keyframe.id == id) else panic("it's listed")
-  expect step == 0 or Roast(recipe, light).fired_at(step - 1) is not none
-
-  roast = Roast(unlisted, light)
-  with_it = recipe.keyframes.filter_map(it => roast.fired_at(it.id))
-  without = recipe.keyframes.filter(it => it.id != id).filter_map(it => roast.fired_at(it.id))
-  expect with_it == with_it.sorted() or without != without.sorted()
 }

@@ -1,7 +1,8 @@
 // The recipe as a list, in the order in which its steps are meant to fire.
 import icons { Icon }
 import extra/sortable { Sortable }
-import ../rules/editing { StepId, in_firing_order, step_of }
+import ../rules/editing { StepId, step_of }
+import ../rules/listing { in_firing_order }
 import ../rules/order { find_jumps }
 import ../rules/recipe { Control, Keyframe }
 import ../rules/retime { anchor_of, bean_cues, tied_to_clock }
