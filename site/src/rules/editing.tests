@@ -1,7 +1,7 @@
 import random
+import ./batch { Batch }
 import ./samples { draw_roast, ids, light, recipe_of, three_keyframes }
 import ./trims { Trims }
-import ./batch { Batch }
 
 fn firing_of(roast: Roast, id: Size) -> Second? {
   roast.fired_at(try step_of(roast.recipe, :keyframe(id)))

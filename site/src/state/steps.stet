@@ -3,7 +3,7 @@ import widgets/toasts
 import ../rules/cue { Cue, Second }
 import ../rules/editing { StepId, holding_level, step_of, with_keyframe }
 import ../rules/recipe { Control, Keyframe, Percent, Recipe, most_keyframes }
-import ../rules/retime { tied_to_beans }
+import ../rules/tying { tied_to_beans }
 import ./bench
 import ./playback
 

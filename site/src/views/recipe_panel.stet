@@ -5,7 +5,8 @@ import ../rules/editing { StepId, step_of }
 import ../rules/listing { in_firing_order }
 import ../rules/order { find_jumps }
 import ../rules/recipe { Control, Keyframe }
-import ../rules/retime { anchor_of, bean_cues, tied_to_clock }
+import ../rules/retime { anchor_of }
+import ../rules/tying { bean_cues, tied_to_clock }
 import ../rules/warnings { warning_for }
 import ../rules/wording { clock, listed }
 import ../state/bench
