@@ -7,6 +7,9 @@ pub const time_limit = 20 * 60
 pub type Second = Int where 0 <= it <= time_limit
 pub type Degrees = Int where 30 <= it <= 250, "Enter a temperature from 30 to 250 °C."
 
+// The beans turn yellow at this temperature, which ends drying.
+pub const yellowing: Degrees = 150
+
 // `temperature` is the beans' own, and `crack` comes that many seconds after first crack.
 pub type Cue = time(Second) | temperature(Degrees) | crack(Second)
 pub Cue is Json

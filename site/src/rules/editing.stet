@@ -2,7 +2,7 @@
 import ./cue { Cue, Second, moment }
 import ./listing { relisted }
 import ./recipe { Control, Keyframe, Percent, Recipe }
-import ./retime { natural_cue, reached_at }
+import ./retime { natural_cue }
 import ./roast { Roast }
 
 // Positions change as keyframes are reordered, so the page remembers a step by this.
@@ -48,7 +48,9 @@ pub fn with_keyframe(
 // to another's second or past it, it follows the clock.
 fn new_cue(roast: Roast, second: Second) -> Cue {
   cue = natural_cue(roast, second)
-  if cue is :temperature(degrees) and reached_at(roast, degrees) is some(early) and early < second {
+  if cue is :temperature(degrees)
+      and roast.log.reached_at(degrees) is some(early)
+      and early < second {
     for step in 0..roast.recipe.keyframes.size {
       if roast.fired_at(step) is some(fired) and early <= fired <= second { return :time(second) }
     }

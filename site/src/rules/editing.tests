@@ -39,7 +39,7 @@ test "a new keyframe follows the clock just when its degree would take it back t
   ] {
     // This keyframe leaves the air where it was, and so doesn't bend the curve.
     roast = Roast(recipe_of([(:time(other), :air, 30)], :time(400)), light)
-    expect (reached_at(roast, 152), reached_at(roast, 153)) == (some(242), some(245))
+    expect (roast.log.reached_at(152), roast.log.reached_at(153)) == (some(242), some(245))
     (recipe, id) = with_keyframe(roast, each(Control.heat, :air), chosen, 50)
     expect recipe.keyframes.first_where(keyframe => keyframe.id == id)?.cue == cue
   }

@@ -1,9 +1,7 @@
 // A roast has three phases. Drying lasts until the beans turn yellow, browning until first crack,
 // and development until the drop.
-import ./cue { Hundredths, Second, first_at }
+import ./cue { Second, first_at, yellowing }
 import ./roast { Roast }
-
-pub const yellow_point: Hundredths = 150_00
 
 pub table Phase | label: Str {
   drying        | "Drying"
@@ -26,13 +24,9 @@ pub fn Phases.new(roast: Roast) -> Phases {
   claim result.drying + result.browning == (roast.log.first_crack else result.total)
 
   total = roast.duration()
-  yellow = yellow_at(roast) else total
+  yellow = roast.log.reached_at(yellowing) else total
   crack = roast.log.first_crack else total
   Phases { drying: yellow, browning: crack - yellow, development: total - crack, total }
-}
-
-pub fn yellow_at(roast: Roast) -> Second? {
-  roast.readings.find_where(reading => reading.beans >= yellow_point)
 }
 
 pub fn Phases.length(self, phase: Phase) -> Second {

@@ -1,6 +1,6 @@
 // Turns a moment in one batch's roast back into a cue, so that a step can be dragged along the
 // timeline, or tied to something else while it stays where it is.
-import ./cue { Cue, Degrees, Second }
+import ./cue { Cue, Second }
 import ./roast { Roast }
 
 // A whole degree marks a moment for this many seconds after the beans reach it.
@@ -36,18 +36,13 @@ fn peak_until(roast: Roast, second: Second) -> Int {
   roast.log.temperatures[..min(second, roast.duration()) + 1].max() else panic("there's a reading")
 }
 
-// The first second in which the beans are this hot.
-pub fn reached_at(roast: Roast, degrees: Degrees) -> Int? {
-  roast.log.temperatures.find_where(temperature => temperature >= degrees * 100)
-}
-
 // Returns the milestone of the beans' own that marks this second. It's the clock if they have none,
 // as when they're cooling.
 pub fn natural_cue(roast: Roast, second: Second) -> Cue {
   if roast.log.first_crack is some(crack) and crack <= second { return :crack(second - crack) }
   cue = cue_at(roast, :temperature, second)
   if cue is :temperature(degrees)
-      and reached_at(roast, degrees) is some(reached)
+      and roast.log.reached_at(degrees) is some(reached)
       and 0 <= second - reached <= most_seconds_stale {
     return cue
   }

@@ -1,7 +1,7 @@
 // The sequencer hears the beans' temperature once a second, and says which steps fire. It knows
 // nothing of the heat model, so its claims hold for any temperatures at all, even ones that fall
 // and rise again.
-import ./cue { Cue, Hundredths, first_at, moment }
+import ./cue { Cue, Degrees, Hundredths, first_at, moment }
 
 // A step is a position in `cues`, and a second is a position in `temperatures`.
 pub type Sequencer {
@@ -52,6 +52,11 @@ pub fn Sequencer.tick(edit self, temperature: Hundredths) -> List<Size> {
   }
 
   firing
+}
+
+// The first second in which the beans were this hot.
+pub fn Sequencer.reached_at(self, degrees: Degrees) -> Int? {
+  @temperatures.find_where(temperature => temperature >= degrees * 100)
 }
 
 fn is_due(cue: Cue, now: Size, temperature: Hundredths, first_crack: Int?) -> Bool {

@@ -1,10 +1,8 @@
 // Finds the milestones that a batch never gets to, and the steps that are left waiting on them.
-import ./cue { Cue, moment }
+import ./cue { Cue, moment, yellowing }
 import ./sequencer { Sequencer }
 
-// Every roast should turn yellow and crack, whether or not a step waits for that.
-pub const yellowing = Cue.temperature(150)
-pub const first_crack = Cue.crack(0)
+const first_crack = Cue.crack(0)
 
 pub data Unreached { milestone: Cue, waiting: List<Size> }
 
@@ -68,7 +66,9 @@ fn missed_milestones(log: Sequencer) -> List<Cue> {
 
   has_cracked = log.first_crack is not none
   var missed = List<Cue>()
-  if log.temperatures.all(temperature => temperature < 150_00) { missed.push(yellowing) }
+
+  // Every roast should turn yellow and crack, whether or not a step waits for that.
+  if log.reached_at(yellowing) is none { missed.push(:temperature(yellowing)) }
   if not has_cracked { missed.push(first_crack) }
   for step, cue in log.cues {
     milestone = awaited(cue, has_cracked)

@@ -1,6 +1,6 @@
 // The temperature of each batch, with the drum and the rate of rise of the one that's followed.
 import ../rules/color { color_of }
-import ../rules/cue { Hundredths }
+import ../rules/cue { Hundredths, yellowing }
 import ../rules/roast { Roast }
 import ../rules/stalls { find_stalls }
 import ../state/axis
@@ -63,7 +63,7 @@ pub view Chart() {
     </Plot>
     <div class="future" style.left="{axis.across(playback.now)}%"></div>
     <Scales/>
-    <Guide label="Yellow" temperature={150_00}/>
+    <Guide label="Yellow" temperature={yellowing * 100}/>
     <Guide label="First crack" temperature={bench.followed.log.crack_point}/>
     for roast in bench.roasts key roast.batch.id {
       if roast.log.first_crack is some(second) {
