@@ -2,7 +2,7 @@
 import ./cue { Cue, Second, moment }
 import ./listing { relisted }
 import ./recipe { Control, Keyframe, Percent, Recipe }
-import ./retime { natural_cue }
+import ./retime { new_keyframe_cue }
 import ./roast { Roast }
 
 // Positions change as keyframes are reordered, so the page remembers a step by this.
@@ -39,24 +39,9 @@ pub fn with_keyframe(
   var id = 0
   while recipe.keyframes.any(keyframe => keyframe.id == id) { id += 1 }
 
-  cue = new_cue(roast, min(second, roast.duration()))
+  cue = new_keyframe_cue(roast, min(second, roast.duration()))
   recipe.keyframes.push(Keyframe { id, cue, control, level, glide: 20 })
   (relisted(Roast(recipe, roast.batch), recipe.keyframes.size - 1), id)
-}
-
-// A whole degree may come a little before the chosen second. If that would take a new keyframe back
-// to another's second or past it, it follows the clock.
-fn new_cue(roast: Roast, second: Second) -> Cue {
-  cue = natural_cue(roast, second)
-  if cue is :temperature(degrees)
-      and roast.log.reached_at(degrees) is some(early)
-      and early < second {
-    for step in 0..roast.recipe.keyframes.size {
-      if roast.fired_at(step) is some(fired) and early <= fired <= second { return :time(second) }
-    }
-  }
-
-  cue
 }
 
 // Whether a cue comes by the chosen second, and yet after each keyframe that has fired by then. It

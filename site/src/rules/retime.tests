@@ -11,20 +11,21 @@ test "a moment can be named by each kind of cue" {
   expect cue_at(la_loma(), :temperature, 0) == :temperature(30)
 }
 
-test "the natural cue is a temperature, and then first crack" {
-  expect [0, 300, 476, 500].map(second => natural_cue(la_loma(), second))
+test "a new keyframe's cue is the clock, then a temperature, and then first crack" {
+  expect [0, 300, 476, 500].map(second => new_keyframe_cue(la_loma(), second))
     == [:time(0), :temperature(164), :crack(0), :crack(24)]
 }
 
 test "beans that are cooling have no milestone to offer" {
   roast = Roast(recipe_of([(:time(30), :heat, 0)], :time(1200)), light)
-  expect natural_cue(roast, 1100) == :time(1100)
+  expect bean_milestone(roast, 1100) is none and new_keyframe_cue(roast, 1100) == :time(1100)
 }
 
 test "a degree that the beans passed over twenty seconds ago doesn't mark the moment" {
   roast = Roast(recipe_of([(:time(30), :heat, 0)], :time(1200)), light)
   peak = (roast.log.temperatures.max() else 0) / 100
   reached = roast.log.temperatures.find_where(it => it >= 100 * peak) else panic("it's the peak")
-  expect natural_cue(roast, reached + 20) == :temperature(peak)
-  expect natural_cue(roast, reached + 21) == :time(reached + 21)
+  expect bean_milestone(roast, reached + 20)
+    == Milestone { cue: :temperature(peak), comes_at: reached }
+  expect new_keyframe_cue(roast, reached + 21) == :time(reached + 21)
 }

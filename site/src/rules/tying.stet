@@ -4,7 +4,7 @@ import ./cue { Cue }
 import ./findings { Finding, Kind, findings }
 import ./order { find_jumps }
 import ./recipe { Recipe }
-import ./retime { natural_cue }
+import ./retime { bean_milestone }
 import ./roast { Roast }
 
 // Tying a recipe to the beans may move a step, or first crack, by this many seconds.
@@ -24,8 +24,7 @@ pub fn bean_cues(roast: Roast) -> List<(Size, Cue)> {
   var cues = List<(Size, Cue)>()
   for step, cue in roast.log.cues {
     if cue is :time(second) and second <= roast.duration() {
-      natural = natural_cue(roast, second)
-      if natural is not :time(_) { cues.push((step, natural)) }
+      if bean_milestone(roast, second) is some(milestone) { cues.push((step, milestone.cue)) }
     }
   }
 
