@@ -1,13 +1,10 @@
-// How each batch turned out, and whether they can be compared.
+// How a batch turned out.
 import fields
 import ./batch { BatchId }
 import ./cue { Hundredths, Second, first_at }
 import ./drum { Darkness }
 import ./phases { Phase, Phases }
 import ./roast { Roast }
-
-// Batches whose colors are within this many points count as alike.
-const close_enough = 3
 
 pub data Span { seconds: Second, percent: Int }
 
@@ -63,23 +60,3 @@ pub fn outcome(roast: Roast) -> Outcome {
 fn span(phases: Phases, phase: Phase) -> Span {
   Span { seconds: phases.length(phase), percent: phases.percent(phase) }
 }
-
-spec fn final_color(roast: Roast) -> Int { roast.readings[roast.readings.size - 1].darkness }
-
-// The points of color between the lightest batch and the darkest.
-pub fn color_spread(roasts: [Roast]) -> Int {
-  claim every a in roasts {
-    every b in roasts { final_color(a) - final_color(b) <= result }
-  }
-
-  claim roasts.is_empty() or any a in roasts {
-    any b in roasts { final_color(a) - final_color(b) == result }
-  }
-
-  colors = roasts.map(roast => roast.at_drop().darkness)
-  (colors.max() else 0) - (colors.min() else 0)
-}
-
-pub fn are_alike(spread: Int) -> Bool { spread <= close_enough }
-
-expect are_alike(3) and not are_alike(4)

@@ -2,10 +2,11 @@
 import ./batch { Name }
 import ./color { darkest_drinkable }
 import ./cue { moment }
-import ./outcome { are_alike, color_spread, outcome }
+import ./outcome { outcome }
 import ./roast { Roast }
 
-// Batches only match if their roast times, and their development percentages, are this close.
+// Batches only match if their final colors, roast times and development percentages are this close.
+const most_colors_apart = 3
 const most_seconds_apart = 60
 const most_shares_apart = 3
 
@@ -56,7 +57,7 @@ pub fn verdict(roasts: [Roast]) -> Verdict {
 
   if roasts.size == 1 { return :alone }
   spread = color_spread(roasts)
-  if not are_alike(spread) { return :different(spread) }
+  if spread > most_colors_apart { return :different(spread) }
   for roast in roasts {
     if flaw_of(roast) is some(flaw) { return :incomparable(roast.batch.name, flaw) }
   }
@@ -68,6 +69,19 @@ pub fn verdict(roasts: [Roast]) -> Verdict {
   :alike(spread)
 }
 
+// The points of color between the lightest batch and the darkest.
+fn color_spread(roasts: [Roast]) -> Int {
+  claim every a in roasts {
+    every b in roasts { final_color(a) - final_color(b) <= result }
+  }
+
+  claim roasts.is_empty() or any a in roasts {
+    any b in roasts { final_color(a) - final_color(b) == result }
+  }
+
+  spread_of(roasts.map(roast => roast.at_drop().darkness))
+}
+
 fn spread_of(numbers: [Int]) -> Int { (numbers.max() else 0) - (numbers.min() else 0) }
 
 fn flaw_of(roast: Roast) -> Flaw? {
@@ -77,7 +91,9 @@ fn flaw_of(roast: Roast) -> Flaw? {
   none
 }
 
-// The rest of this file says what a spread and a sound roast are, for the claims of `verdict`.
+// The rest of this file says what a spread and a sound roast are, for the claims above.
+
+spec fn final_color(roast: Roast) -> Int { roast.readings[roast.readings.size - 1].darkness }
 
 spec fn are_within(numbers: [Int], most: Int) -> Bool {
   every a in numbers {
