@@ -50,7 +50,7 @@ pub view Beans(roast: Roast, now: Int) {
           class.popped={@cracking_for >= bean.pop_delay}
           class.popping={0 <= @cracking_for - bean.pop_delay < 6 and now < roast.duration()}
         >
-          <ellipse rx="6.2" ry="4.5" fill="rgb({color.red} {color.green} {color.blue})"/>
+          <ellipse rx="6.2" ry="4.5" fill="{color}"/>
           <path class="crease" d="M-5.4 0.4Q-2.5-1.4 0 0T5.4-0.4"/>
           <path class="burst" d="M0-7v-3M0 7v3M7-5l2.5-2M-7 5l-2.5 2M7 5l2.5 2M-7-5l-2.5-2"/>
         </g>

@@ -92,7 +92,7 @@ view BeanColors(roast: Roast) {
   <linearGradient id="bean-colors">
     for percent in 0..=100 by 5 {
       color = color_of(roast.at(roast.duration() * percent / 100).darkness)
-      <stop offset="{percent}%" stop-color="rgb({color.red} {color.green} {color.blue})"/>
+      <stop offset="{percent}%" stop-color="{color}"/>
     }
   </linearGradient>
   <polygon
@@ -138,12 +138,7 @@ view BeanMark(roast: Roast) {
   live second = min(playback.now, roast.duration())
   live color = color_of(roast.at(@second).darkness)
 
-  <Mark
-    class="rider"
-    roast={roast}
-    second={@second}
-    style.background-color="rgb({@color.red} {@color.green} {@color.blue})"
-  />
+  <Mark class="rider" roast={roast} second={@second} style.background-color="{@color}"/>
 }
 
 // A mark on a batch's curve.

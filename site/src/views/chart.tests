@@ -50,9 +50,9 @@ test "the guide, the colors and the keyframes change with the followed batch" {
   tab.click("Alto Sol")
   expect has_style(tab, css(".guide", text: "First crack"), "bottom: 69.571%")
   expect has_style(tab, "Move step 4", "left: 37.024%")
-  expect tab.attribute(css("stop:last-child"), "stop-color") == "rgb(121 71 38)"
+  expect tab.attribute(css("stop:last-child"), "stop-color") == "#794726ff"
   tab.click("Río Claro")
-  expect tab.attribute(css("stop:last-child"), "stop-color") == "rgb(118 69 37)"
+  expect tab.attribute(css("stop:last-child"), "stop-color") == "#764525ff"
 }
 
 test "each label on an axis is where its value is" {

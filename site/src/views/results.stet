@@ -65,13 +65,8 @@ pub view Length(span: Span) {
 }
 
 view Shade(darkness: Int) {
-  color = color_of(darkness)
-
   <span>
     "{shade_name(darkness)} {darkness}"
-    <span
-      class="swatch"
-      style.background-color="rgb({color.red} {color.green} {color.blue})"
-    ></span>
+    <span class="swatch" style.background-color="{color_of(darkness)}"></span>
   </span>
 }

@@ -39,7 +39,7 @@ test "the beans change color, and begin to pop at first crack" {
   // La Loma's color is 54 at 7:00, which is two thirds of the way from tan to cinnamon.
   tab.type("Playhead", "420")
   expect (tab.attribute(css(".rider.batch-1"), "style") else "").contains("rgb(175, 115, 60)")
-  expect tab.count(css(`.batch-1 ellipse[fill="rgb(175 115 60)"]`)) > 0
+  expect tab.count(css(`.batch-1 ellipse[fill="#af733cff"]`)) > 0
 }
 
 test "choosing a tray follows that batch on the timeline" {
