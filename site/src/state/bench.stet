@@ -31,6 +31,9 @@ pub live longest = @roasts.map(roast => roast.duration()).max() else 0
 
 pub fn follow(id: BatchId) { @followed_id = id }
 
+// This goes by the roast, since the batch that was chosen may have been removed.
+pub fn is_followed(id: BatchId) -> Bool { id == @followed.batch.id }
+
 // A tab that was frozen may not have heard of another's saves.
 pub fn catch_up() { @saved.read_again() }
 

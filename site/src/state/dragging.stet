@@ -32,7 +32,7 @@ task end_stale_drag {
   restart on bench.saved_plan, bench.followed.batch.id
 
   held = @drag else return
-  if held.plan != bench.saved_plan or held.batch != bench.followed.batch.id { cancel() }
+  if held.plan != bench.saved_plan or not bench.is_followed(held.batch) { cancel() }
 }
 
 task end_abandoned_drag {

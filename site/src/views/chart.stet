@@ -81,7 +81,7 @@ view Curves() {
   for roast in bench.roasts key roast.batch.id {
     <polyline
       class="curve batch-{roast.batch.id}"
-      class.followed={roast.batch.id == bench.followed.batch.id}
+      class.followed={bench.is_followed(roast.batch.id)}
       points={bean_line(roast, 0, roast.duration())}
     />
   }

@@ -32,7 +32,7 @@ pub view Lane(control: Control) {
       for roast in bench.roasts key roast.batch.id {
         <polyline
           class="level batch-{roast.batch.id}"
-          class.followed={roast.batch.id == bench.followed.batch.id}
+          class.followed={bench.is_followed(roast.batch.id)}
           points={level_line(roast, control)}
         />
       }

@@ -23,7 +23,7 @@ pub view PhaseBar(roast: Roast) {
         </div>
       }
     }
-    if roast.batch.id == bench.followed.batch.id {
+    if bench.is_followed(roast.batch.id) {
       <Handle id={:drop} step={roast.recipe.drop_step()} height={50}/>
     }
   </HandleTrack>

@@ -31,7 +31,7 @@ pub view Trays() {
 
 view Tray(roast: Roast) {
   live batch = roast.batch
-  live is_followed = @batch.id == bench.followed.batch.id
+  live is_followed = bench.is_followed(@batch.id)
   live trims = steady(@batch.trims)
 
   <article class="tray panel batch-{@batch.id}" class.followed={@is_followed}>
