@@ -1,17 +1,8 @@
-// A sheet's figures, with their times exact or rounded to five seconds.
+// Rounds the times on a sheet to five seconds.
 import ./cue { Second, moment }
 import ./outcome { Outcome, Span, outcome }
 import ./roast { Roast }
-import ./sheet { Firing, Line, sheet_lines }
-
-pub data Figures { lines: List<Line>, first_crack: Second?, row: Outcome }
-
-pub fn exact_figures(roast: Roast) -> Figures {
-  claim result.lines == sheet_lines(roast) and result.row == outcome(roast)
-  claim result.first_crack == roast.log.first_crack
-
-  Figures { lines: sheet_lines(roast), first_crack: roast.log.first_crack, row: outcome(roast) }
-}
+import ./sheet { Figures, Firing, Line, exact_figures, sheet_lines }
 
 pub fn rounded_figures(roast: Roast) -> Figures {
   spec lines = sheet_lines(roast)

@@ -1,7 +1,8 @@
-// The steps on a batch's sheet, for whoever runs the machine.
+// The steps and the figures on a batch's sheet, for whoever runs the machine.
 import fields
 import ./cue { Cue, Hundredths, Second }
 import ./order { turn_of }
+import ./outcome { Outcome, outcome }
 import ./recipe { Keyframe }
 import ./roast { Roast }
 
@@ -10,6 +11,15 @@ pub data Firing { second: Second, beans: Hundredths }
 // `keyframe` has its trimmed level, and is none for the drop. `firing` is none if it never fires.
 pub data Line { step: Size, cue: Cue, keyframe: Keyframe?, firing: Firing? }
 pub Line is fields.Fields
+
+pub data Figures { lines: List<Line>, first_crack: Second?, row: Outcome }
+
+pub fn exact_figures(roast: Roast) -> Figures {
+  claim result.lines == sheet_lines(roast) and result.row == outcome(roast)
+  claim result.first_crack == roast.log.first_crack
+
+  Figures { lines: sheet_lines(roast), first_crack: roast.log.first_crack, row: outcome(roast) }
+}
 
 pub fn sheet_lines(roast: Roast) -> List<Line> {
   // Every step is listed once.

@@ -7,8 +7,8 @@ import ../rules/color { shade_name }
 import ../rules/findings { findings }
 import ../rules/recipe { most_keyframes }
 import ../rules/roast { Roast }
-import ../rules/rounding { Figures, exact_figures, rounded_figures }
-import ../rules/sheet { Line }
+import ../rules/rounding { rounded_figures }
+import ../rules/sheet { Figures, Line, exact_figures }
 import ../rules/wording { clock, degrees, tenths }
 import ../state/bench
 import ./results { Length }
