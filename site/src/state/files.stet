@@ -7,8 +7,8 @@ import ../rules/examples
 import ../rules/plan { Plan }
 import ../rules/recipe { Recipe }
 import ./bench
-import ./damage
 import ./earlier
+import ./notices
 import ./steps
 
 // The fullest plan takes about a tenth of this.
@@ -57,7 +57,7 @@ fn replace_plan(next: Plan, verb: Str) {
 // What's about to be replaced may be a save that this tab hasn't heard of, or can't read.
 fn catch_up() {
   bench.catch_up()
-  damage.check()
+  notices.check()
 }
 
 // Returns whether the plan may now be replaced. If none is stored, a reload would lose it anyway.

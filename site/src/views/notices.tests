@@ -37,6 +37,16 @@ test "a plan that was saved before there were earlier ones still opens" {
   expect tab.is_visible("Step 1: Air to 45% at 2:00") and tab.texts(css(".follow")) == ["Río Claro"]
 }
 
+test "a notice that's saved keeps its form" {
+  saved = `[{"slot":"plan","text":"lost","is_dismissed":false}]`
+  expect open_stored("plan", "lost").stored(:local, "notices") == saved
+
+  tab = open_tab("/", browser: "other")
+  tab.store(:local, "notices", saved)
+  tab.reload()
+  expect offered(tab) == "lost".bytes
+}
+
 // These are empty, cut short, not JSON, of another shape, and out of range.
 fn damaged_texts() -> List<Text> {
   [

@@ -3,15 +3,15 @@ import browser
 import json
 import storage
 import ../rules/keeping { Kept }
+import ../rules/notices { Notice, Slot, updated }
 import ../rules/plan { Plan }
-import ../rules/unread { Notice, Slot, updated }
 import ./bench
 import ./earlier
 
 live saved = storage.slot("notices", List<Notice>())
 live other_tabs = storage.watch("", on.outside_change: check())
 
-pub live notices = @saved.value.filter(notice => not notice.is_dismissed)
+pub live showing = @saved.value.filter(notice => not notice.is_dismissed)
 
 task check_on_change {
   restart on bench.is_unreadable, earlier.is_unreadable
