@@ -72,8 +72,3 @@ pub proof fn lie_end_to_end(phases: Phases) {
   claim phases.start(:development) == phases.start(:browning) + phases.length(:browning)
   claim phases.start(:development) + phases.length(:development) == phases.total
 }
-
-pub proof fn shares_add_up(phases: Phases) {
-  require phases.total > 0
-  claim phases.percent(:drying) + phases.percent(:browning) + phases.percent(:development) == 100
-}

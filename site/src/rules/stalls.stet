@@ -9,8 +9,6 @@ const least_gain: Hundredths = 1_00
 // hover at the limit would be reported again and again. Both ends are seconds of the roast.
 pub data Stall { start: Size, end: Size }
 
-pub fn Stall.covers(self, second: Int) -> Bool { @start <= second <= @end }
-
 pub spec fn is_slow(temperatures: [Hundredths], start: Int) -> Bool {
   0 <= start
     and start + 30 < temperatures.size

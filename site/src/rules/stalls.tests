@@ -43,6 +43,6 @@ test "the stalls cover the slow half minutes and the short gaps between them" (
 
   stalls = find_stalls(temperatures)
   for second, expected in is_stalled {
-    expect stalls.any(stall => stall.covers(second)) == expected
+    expect stalls.any(stall => stall.start <= second <= stall.end) == expected
   }
 }

@@ -23,7 +23,8 @@ pub view HandleTrack(children: view(), ...div) {
   </div>
 }
 
-// `height` is a percentage of the track's.
+// `height` is a percentage of the track's. The track handles the moves, but the empty
+// on.pointermove is what makes the handle keep the pointer when a drag goes outside the track.
 pub view Handle(id: StepId, step: Size, height: Int) {
   live roast = bench.followed
   live is_waiting = @roast.fired_at(step) is none
