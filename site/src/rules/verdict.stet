@@ -85,6 +85,11 @@ fn color_spread(roasts: [Roast]) -> Int {
 fn spread_of(numbers: [Int]) -> Int { (numbers.max() else 0) - (numbers.min() else 0) }
 
 fn flaw_of(roast: Roast) -> Flaw? {
+  claim match result {
+    some(flaw) => is_first_flaw(roast, flaw)
+    none => is_sound(roast)
+  }
+
   if roast.readings.any(reading => reading.darkness > darkest_drinkable) { return :burnt }
   if roast.log.first_crack is none { return :uncracked }
   if roast.is_cut_off() { return :cut_off }
