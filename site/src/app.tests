@@ -2,9 +2,33 @@ import json
 import test_tabs { css, open_tab, role }
 import ./rules/examples { by_the_clock, first_plan }
 import ./rules/recipe { Recipe }
-import ./views/actions { enter, load, open_file, open_with }
+import ./views/actions { enter, fit_to, load, open_file, open_with, shown_trims }
 
 with test_tabs
+
+test "the example in README.md runs as it's shown" {
+  tab = open_tab("/")
+  verdict = css(".results .verdict")
+  expect tab.texts(verdict) == ["The batches differ, with roast times 4:47 apart."]
+  expect tab.texts(css("#findings-0 h4")) == ["Step 4 fires out of order"]
+  expect tab.texts(css("#findings-2 h4")) == ["Stalls from 11:52 to 12:44"]
+
+  tab.click("Step 3: Air to 60% at 5:30")
+  tab.click("Temperature")
+  expect tab.is_visible("Step 3: Air to 60% at 171 °C")
+    and tab.is_visible(css("#findings-0 .clear"))
+
+  fit_to(tab, "La Loma")
+  expect shown_trims(tab) == ["Drum −20 °C, Heat −5 pts", "", "Drum +20 °C, Heat +14 pts"]
+  expect tab.texts(verdict) == ["The batches match, with final colors 2 points apart."]
+
+  tab.click("Roast sheets")
+  drop_time = css("#sheet-2 tbody tr:last-child > :nth-child(5)")
+  expect tab.texts(css("#sheet-2 .setup dd")).last() == "230 °C drum, 100% heat, 30% air"
+  expect tab.texts(drop_time) == ["9:42"]
+  tab.click("Round times to 5 seconds")
+  expect tab.texts(drop_time) == ["9:45"] and tab.is_enabled("Print")
+}
 
 test "the keys move the playhead, add a keyframe and undo it" {
   tab = open_tab("/")
